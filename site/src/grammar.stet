@@ -1,0 +1,135 @@
+// A grammar is a way of counting. It spells a quantity as a row of signs, and knows nothing of
+// which knot stands for each sign.
+
+pub const largest = 150
+pub const dozen = 12
+
+pub type Quantity = Int where 1 <= it <= largest, "Give a whole number from 1 to 150."
+pub type Base = Int where 2 <= it <= 20
+pub type Reach = Int where 0 <= it <= 3
+
+// The first four are a single unit of each place.
+pub type Sign = one | second | third | fourth | bundle | debt | dozen | bead
+
+// Either each place has a sign of its own, or all use the same signs with a bead between places.
+// A bundle is one sign for several units of whichever place it's in.
+pub type Places = own_signs | beads | beads_and_bundles(size: Base)
+
+// The dozen's sign may stand for the first twelve of any pile, or turn a count into whole dozens.
+pub type Dozens = ordinary | set_aside | counted
+
+pub data Grammar {
+  // The two bases take turns from place to place. In a plain system they're equal.
+  first_base: Base,
+  second_base: Base,
+  places: Places = :own_signs,
+  // A number that falls short of a round one by this much, or less, is spelled by subtraction.
+  reach: Reach = 0,
+  dozens: Dozens = :ordinary,
+  is_largest_first: Bool = false,
+}
+
+pub fn Grammar.base(self, place: Int) -> Base {
+  if place % 2 == 0 { @first_base } else { @second_base }
+}
+
+// What a sign adds to the count, before any bead or dozen multiplies it.
+pub fn Grammar.worth(self, sign: Sign) -> Int {
+  match sign {
+    :one => 1
+    :second => @first_base
+    :third => @first_base * @second_base
+    :fourth => @first_base * @second_base * @first_base
+    :bundle => if @places is :beads_and_bundles(size) { size } else { 0 }
+    :debt => -1
+    :dozen => dozen
+    :bead => 0
+  }
+}
+
+// What any row of signs adds up to. This is the reader's side of the bargain, so it knows nothing
+// of how `spell` chooses its signs.
+pub spec fn Grammar.meaning(self, signs: [Sign]) -> Int {
+  @sum_up(if @is_largest_first { signs.reversed() } else { signs }, 0)
+}
+
+spec fn Grammar.sum_up(self, signs: [Sign], place: Int) -> Int {
+  sign = signs.first() else return 0
+  base = if place % 2 == 0 { @first_base } else { @second_base }
+  match sign {
+    :bead => base * @sum_up(signs[1..], place + 1)
+    :dozen if @dozens == :counted => dozen * @sum_up(signs[1..], place)
+    else => @worth(sign) + @sum_up(signs[1..], place)
+  }
+}
+
+// The signs for a quantity, from the top of the cord down.
+pub fn Grammar.spell(self, quantity: Quantity) -> List<Sign> {
+  claim @meaning(result) == quantity
+
+  signs = @spell_with_dozens(quantity)
+  if @is_largest_first { signs.reversed() } else { signs }
+}
+
+// This and the functions below it put the smallest place first.
+fn Grammar.spell_with_dozens(self, quantity: Quantity) -> List<Sign> {
+  claim @sum_up(result, 0) == quantity
+
+  match @dozens {
+    :set_aside if quantity >= dozen => [Sign.dozen] + @spell_with_debts(quantity - dozen)
+    :counted if quantity % dozen == 0 => [Sign.dozen] + @spell_with_debts(quantity / dozen)
+    else => @spell_with_debts(quantity)
+  }
+}
+
+fn Grammar.spell_with_debts(self, number: Size) -> List<Sign> {
+  claim @sum_up(result, 0) == number
+
+  shortfall = (-number).floor_mod(@first_base)
+  debts = if shortfall <= @reach { shortfall } else { 0 }
+  rounded = number + debts
+  places = if @places == :own_signs { @in_own_signs(rounded) } else { @between_beads(rounded, 0) }
+  @put_before(places, :debt, debts, 0)
+}
+
+fn Grammar.in_own_signs(self, number: Size) -> List<Sign> {
+  claim @sum_up(result, 0) == number
+
+  var signs = List<Sign>(), left = number
+  for sign in [Sign.fourth, Sign.third, Sign.second] {
+    signs = @put_before(signs, sign, left / @worth(sign), 0)
+    left = left % @worth(sign)
+  }
+
+  @put_before(signs, :one, left, 0)
+}
+
+fn Grammar.between_beads(self, number: Size, place: Int) -> List<Sign> {
+  claim @sum_up(result, place) == number
+
+  base = @base(place)
+  var signs = List<Sign>(), digit = number % base
+  if number >= base {
+    signs = [Sign.bead] + @between_beads(number / base, place + 1)
+  }
+
+  if @places is :beads_and_bundles(size) {
+    signs = @put_before(signs, :bundle, digit / size, place)
+    digit = digit % size
+  }
+
+  @put_before(signs, :one, digit, place)
+}
+
+fn Grammar.put_before(
+  self,
+  take rest: List<Sign>,
+  sign: Sign,
+  count: Size,
+  place: Int,
+) -> List<Sign> {
+  require sign != :bead and sign != :dozen
+  claim @sum_up(result, place) == count * @worth(sign) + @sum_up(rest, place)
+
+  if count == 0 { rest } else { [sign] + @put_before(rest, sign, count - 1, place) }
+}
