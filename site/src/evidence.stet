@@ -1,12 +1,23 @@
 // What a player could conclude from the cords that they've seen.
 import ./catalog
-import ./grammar { Grammar, Quantity, Sign }
+import ./grammar { Grammar, Quantity, Sign, quantities }
 import ./language { Knot, Language }
 
 // The grammars in the catalog that could have tied the keeper's cords for these piles.
 pub fn suspects(language: Language, piles: [Quantity]) -> List<Grammar> {
+  narrow(catalog.grammars, language, piles)
+}
+
+// The pile that would rule out the most suspects, or none if the piles so far have left just one.
+pub fn most_revealing(language: Language, piles: [Quantity]) -> Quantity? {
+  left = suspects(language, piles)
+  if left.size <= 1 { return none }
+  quantities().min_by(pile => narrow(left, language, piles + [pile]).size)
+}
+
+fn narrow(grammars: [Grammar], language: Language, piles: [Quantity]) -> List<Grammar> {
   cords = piles.map(pile => language.tie(pile))
-  catalog.grammars.filter(grammar => explains(grammar, piles, cords))
+  grammars.filter(grammar => explains(grammar, piles, cords))
 }
 
 // Whether there's a way to give the grammar's signs a knot each that would make these cords.

@@ -1,0 +1,116 @@
+// A lesson is a handful of piles whose cords give a whole grammar away. That there always is one is
+// what makes the game fair, and it's also where the keeper's hints come from.
+import ./evidence
+import ./grammar { Grammar, Quantity, Sign, largest }
+import ./language { Language }
+
+// How many piles a player may offer.
+pub const most_offerings = 10
+
+pub type Feature =
+  | single_unit
+  | second_place
+  | third_place
+  | fourth_place
+  | empty_place
+  | bundle
+  | debt
+  | dozen
+  | order
+
+// Whether someone has to know about this feature to read or tie the quantity's cord.
+pub fn shows(grammar: Grammar, quantity: Quantity, feature: Feature) -> Bool {
+  signs = grammar.spell(quantity)
+  beads = signs.count(sign => sign == :bead)
+  match feature {
+    :single_unit => signs.has(:one)
+    :second_place => signs.has(:second) or beads >= 1
+    :third_place => signs.has(:third) or beads >= 2
+    :fourth_place => signs.has(:fourth) or beads >= 3
+    :empty_place => has_empty_place(signs)
+    :bundle => signs.has(:bundle)
+    :debt => signs.has(:debt)
+    :dozen => signs.has(:dozen)
+    :order => signs != signs.reversed()
+  }
+}
+
+fn has_empty_place(signs: [Sign]) -> Bool {
+  counted = signs.filter(sign => sign != :debt and sign != :dozen)
+  for i, sign in counted {
+    if sign == :bead and (i == 0 or i == counted.size - 1 or counted[i + 1] == :bead) {
+      return true
+    }
+  }
+
+  false
+}
+
+pub fn is_shown_by(grammar: Grammar, piles: [Quantity], feature: Feature) -> Bool {
+  piles.any(pile => shows(grammar, pile, feature))
+}
+
+// If any cord at all has this feature, then so does the cord of one of these piles.
+pub spec fn covers(grammar: Grammar, piles: [Quantity], feature: Feature) -> Bool {
+  every quantity: Quantity {
+    if shows(grammar, quantity, feature) {
+      any pile in piles { shows(grammar, pile, feature) }
+    }
+  }
+}
+
+pub fn lesson_for(grammar: Grammar) -> List<Quantity> {
+  claim result.size <= most_offerings
+  claim every feature: Feature { covers(grammar, result, feature) }
+
+  var piles = an_example_of_each_feature(grammar)
+
+  // Seeing a feature once may leave doubts, such as how far subtraction reaches.
+  while piles.size < most_offerings {
+    invariant every feature: Feature { covers(grammar, piles, feature) }
+
+    pile = evidence.most_revealing(Language(grammar), piles) else break
+    piles.push(pile)
+  }
+
+  piles
+}
+
+fn an_example_of_each_feature(grammar: Grammar) -> List<Quantity> {
+  claim result.size <= Feature.all.size
+  claim every feature in Feature.all { covers(grammar, result, feature) }
+
+  var piles = List<Quantity>()
+  for at, feature in Feature.all {
+    invariant piles.size <= at
+    invariant every done in Feature.all[..at] { covers(grammar, piles, done) }
+
+    if is_shown_by(grammar, piles, feature) { continue }
+    if smallest_example(grammar, feature) is some(pile) { piles.push(pile) }
+  }
+
+  piles
+}
+
+fn smallest_example(grammar: Grammar, feature: Feature) -> Quantity? {
+  claim if result is some(pile) { shows(grammar, pile, feature) }
+  claim if result is none {
+    every pile: Quantity { not shows(grammar, pile, feature) }
+  }
+
+  for pile in 1..=largest {
+    if shows(grammar, pile, feature) { return pile }
+  }
+
+  none
+}
+
+// A pile that would show a new feature or settle a doubt, or none if there's nothing left to find.
+pub fn hint(grammar: Grammar, asked: [Quantity]) -> Quantity? {
+  for feature in Feature.all {
+    if is_shown_by(grammar, asked, feature) { continue }
+    if smallest_example(grammar, feature) is some(pile) { return pile }
+  }
+
+  evidence.most_revealing(Language(grammar), asked)
+}

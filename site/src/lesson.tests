@@ -1,0 +1,43 @@
+import ./catalog
+import ./island { Island }
+
+const fives = Grammar { first_base: 5, second_base: 5 }
+
+fn features(grammar: Grammar, quantity: Quantity) -> List<Feature> {
+  Feature.all.filter(feature => shows(grammar, quantity, feature))
+}
+
+test "a cord shows the features that it's tied with" {
+  expect features(fives, 3) == [:single_unit]
+  expect features(fives, 130) == [:second_place, :fourth_place, :order]
+  expect features(Grammar { ..fives, reach: 1 }, 24) == [:third_place, :debt, :order]
+  expect features(Grammar { ..fives, dozens: :set_aside }, 12) == [:dozen]
+
+  beaded = Grammar { ..fives, places: :beads_and_bundles(3) }
+  expect features(beaded, 18) == [:second_place, :bundle]
+  expect features(beaded, 15) == [:second_place, :empty_place, :bundle, :order]
+  expect features(beaded, 26) == [:single_unit, :second_place, :third_place, :empty_place]
+}
+
+test "a lesson begins with the smallest example of each feature" {
+  // 24 would be one short of the third place, but it's tied as two dozen.
+  expect lesson_for(Grammar { ..fives, reach: 1, dozens: :counted })[..5] == [1, 4, 25, 124, 12]
+}
+
+test "every grammar's lesson rules out all of the others" {
+  set_time_limit(2m)
+  for grammar in catalog.grammars {
+    expect evidence.suspects(Language(grammar), lesson_for(grammar)) == [grammar]
+  }
+}
+
+test "someone who takes every hint is given the lesson" (island: Island) {
+  var asked = List<Quantity>()
+  while hint(island.grammar(), asked) is some(pile) { asked.push(pile) }
+
+  expect asked == lesson_for(island.grammar())
+}
+
+test "a hint is never a pile that was offered already" (island: Island, asked: List<Quantity>) {
+  if hint(island.grammar(), asked) is some(pile) { expect not asked.has(pile) }
+}
