@@ -1,0 +1,28 @@
+import ./catalog
+import ./island { Island }
+
+test "a player who offers a trial's numbers is set other ones" (island: Island) {
+  var asked = List<Quantity>()
+  while asked.size <= most_offerings {
+    numbers = set_trial(island.grammar(), asked, island.number).numbers()
+    expect numbers.all(number => not asked.has(number))
+    asked.extend(numbers)
+  }
+}
+
+test "a trial has four different numbers, and uses each of its grammar's twists" {
+  set_time_limit(2m)
+  for seed, grammar in catalog.grammars {
+    numbers = set_trial(grammar, [1, 2, 3, 4, 5, 10, 12, 24, 50, 100], seed).numbers()
+    expect Set.of(numbers).size == 4
+    expect is_shown_by(grammar, numbers, :debt) == (grammar.reach > 0)
+    expect is_shown_by(grammar, numbers, :dozen) == (grammar.dozens != :ordinary)
+    expect is_shown_by(grammar, numbers, :bundle) == (grammar.places is :beads_and_bundles(_))
+  }
+}
+
+test "the last plain trial is left when a harvest or a total spoils each of the others" {
+  last = Trial { barley: 21, millet: 42, rice: 63, total: 126 }
+  expect plain_trial(List.filled_by(20, i => Quantity(22 + i))) == last
+  expect plain_trial(List.filled_by(20, i => Quantity(66 + 3 * i))) == last
+}
