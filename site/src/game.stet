@@ -1,0 +1,73 @@
+// One visit to an island: the offerings, and then the trial.
+import json { Json }
+import ./grammar { Quantity }
+import ./island { Island }
+import ./language { Cord }
+import ./lesson { most_offerings }
+import ./trial { Crop, Trial, set_trial }
+
+pub const most_attempts = 2
+
+pub type Stage = offering | storehouse | won | lost
+pub type Offer = accepted | repeated | too_late
+
+// The readings are in the order of `Crop.all`.
+pub data Answer { readings: List<Quantity>, total: Cord }
+Answer is Json
+
+pub type Game {
+  pub readonly island: Island,
+  pub readonly asked: List<Quantity> = [],
+  pub readonly attempts: List<Answer> = [],
+  has_seen_trial: Bool = false,
+}
+  claim @asked.size <= most_offerings
+  // allow(slow-guard): The claim above keeps the list short.
+  claim every i, a in @asked {
+    every j, b in @asked { i == j or a != b }
+  }
+  claim @attempts.size <= most_attempts
+
+Game is Json
+
+pub fn Game.new(island: Island) -> Game { Game { island } }
+
+pub fn Game.stage(self) -> Stage {
+  if not @has_seen_trial { return :offering }
+  if @attempts.any(answer => @is_right(answer)) { return :won }
+  if @attempts.size == most_attempts { :lost } else { :storehouse }
+}
+
+pub fn Game.offer(edit self, pile: Quantity) -> Offer {
+  spec is_open = not old @has_seen_trial and old @asked.size < most_offerings
+  claim (result == :accepted) == (is_open and not old @asked.has(pile))
+  claim if result == :accepted { @asked == old @asked + [pile] } else { identical(self, old self) }
+
+  if @asked.has(pile) { return :repeated }
+  if @has_seen_trial or @asked.size == most_offerings { return :too_late }
+  @asked.push(pile)
+  :accepted
+}
+
+pub fn Game.enter_storehouse(edit self) { @has_seen_trial = true }
+
+pub fn Game.trial(self) -> Trial {
+  claim every number in result.numbers() { not @asked.has(number) }
+
+  set_trial(@island.grammar(), @asked, @island.number)
+}
+
+// Handing in the same answer again, as by a double click, doesn't use up an attempt.
+pub fn Game.hand_in(edit self, answer: Answer) {
+  if @stage() == :storehouse and not @attempts.has(answer) { @attempts.push(answer) }
+}
+
+pub fn Answer.reads_rightly(self, trial: Trial, crop: Crop) -> Bool {
+  @readings.get(Int(crop)) == trial.harvest(crop)
+}
+
+fn Game.is_right(self, answer: Answer) -> Bool {
+  trial = @trial()
+  Crop.all.all(crop => answer.reads_rightly(trial, crop))
+    and @island.language().read(answer.total) == trial.total
+}
