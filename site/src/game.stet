@@ -13,7 +13,7 @@ pub type Offer = accepted | repeated | too_late
 
 // The readings are in the order of `Crop.all`.
 pub data Answer { readings: List<Quantity>, total: Cord }
-Answer is Json
+pub Answer is Json
 
 pub type Game {
   pub readonly island: Island,
@@ -28,7 +28,7 @@ pub type Game {
   }
   claim @attempts.size <= most_attempts
 
-Game is Json
+pub Game is Json
 
 pub fn Game.new(island: Island) -> Game { Game { island } }
 

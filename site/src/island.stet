@@ -10,7 +10,7 @@ pub const last_number = 99999
 pub type IslandNumber = Int where 1 <= it <= last_number
 
 pub data Island { level: Level, number: IslandNumber }
-Island is Json
+pub Island is Json
 
 const syllables: List<Text> = [
   "ka", "lo", "mi", "na", "ru", "te", "va", "hi", "pu", "so", "le", "wa", "ni", "ta", "mo", "ri",

@@ -1,0 +1,12 @@
+.page { max-width: 84rem; margin-inline: auto; padding: 1rem clamp(0.6rem, 2vw, 1.5rem) 2rem }
+
+.masthead { display: flex; flex-wrap: wrap; gap: 0.5rem 1rem; align-items: center; margin-bottom: 1rem }
+hgroup { display: flex; flex: 1 1 auto; flex-flow: row wrap; gap: 0 1rem; align-items: baseline }
+h1 { margin: 0; color: var(--grain); font-size: 1.9rem }
+hgroup p { margin: 0; color: var(--faded); font-style: italic }
+
+main { display: grid; grid-template-columns: minmax(0, 1fr); gap: 1rem; align-items: start }
+
+@media (min-width: 60rem) {
+  .shore { grid-template-columns: minmax(20rem, 3fr) minmax(0, 7fr) }
+}

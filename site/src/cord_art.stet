@@ -1,0 +1,36 @@
+import ./knot_art { KnotArt, Twine }
+import ./language { Knot }
+import ./runs { describe }
+
+const first_depth = 26
+const knot_spacing = 25
+const gap_between_runs = 7
+const tail = 46
+
+// How far down the cord each knot sits.
+pub fn depths(cord: [Knot]) -> List<Int> {
+  var found = List<Int>(), depth = first_depth
+  for i, knot in cord {
+    if i > 0 and cord[i - 1] != knot { depth += gap_between_runs }
+    found.push(depth)
+    depth += knot_spacing
+  }
+
+  found
+}
+
+expect depths([:bow, :bow, :seed]) == [26, 51, 83]
+
+// A cord that hangs from the top of its own drawing.
+pub view CordArt(cord: [Knot]) {
+  positions = depths(cord)
+  end = (positions.last() else first_depth) + tail
+
+  <svg class="cord" viewBox="-40 0 80 {end + 20}" role="img" aria-label={describe(cord)}>
+    <path class="fray" d="M0 {end}l-6 13M0 {end}l-2 16M0 {end}l2 15M0 {end}l6 12"/>
+    <Twine path="M0 -4V{end}"/>
+    for i, knot in cord key i {
+      <g transform="translate(0 {positions[i]})"><KnotArt knot={knot}/></g>
+    }
+  </svg>
+}

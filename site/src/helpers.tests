@@ -1,0 +1,40 @@
+import json
+import test_tabs { BrowserTab, css, open_blank_tab }
+import ./game { Game }
+import ./island { Island }
+import ./journal { Journal, storage_key }
+
+// Here a bow is 1, a seed 5, a ring 20 and a diamond 100, with the largest at the top. A barrel
+// takes one away, and a tassel counts whole dozens.
+pub const vamoni = Island { level: :fiendish, number: 290 }
+
+// Here beads part the places 1, 10 and 60, with the smallest at the top. A bow is one and a seed
+// five. Up to two rings take one away each, and an eight sets the first dozen aside.
+pub const rukahi = Island { level: :fiendish, number: 135 }
+
+pub fn land_on(island: Island) -> BrowserTab {
+  tab = open_blank_tab()
+  tab.store(:local, storage_key, json.encode(Journal { game: Game(island) }))
+  tab.visit("/")
+  tab
+}
+
+pub fn offer(tab: BrowserTab, piles: [Int]) {
+  for pile in piles {
+    tab.type("Grains in the pile", "{pile}")
+    tab.click("Offer the pile")
+  }
+}
+
+// The knots that are really drawn inside an element, from the top down.
+pub fn knots_in(tab: BrowserTab, selector: Str) -> Text {
+  var names = List<Text>()
+  for i in 1..=tab.count(css("{selector} [data-knot]")) {
+    knot = css("{selector} g:nth-of-type({i}) > [data-knot]")
+    names.push(tab.attribute(knot, "data-knot") else "none")
+  }
+
+  names.join(" ")
+}
+
+pub fn speech(tab: BrowserTab) -> Text { tab.texts(css(".speech")).join(" ") }

@@ -1,0 +1,7 @@
+path { fill: none; stroke-linecap: round; stroke-linejoin: round }
+.edge { stroke: #1b110c; stroke-width: 5.8 }
+.strand { stroke-width: 3.9 }
+.twist { stroke: #1b110c30; stroke-width: 3.9; stroke-dasharray: 0.9 2.4; stroke-linecap: butt }
+.bead { stroke: #1b110c; stroke-width: 1.2 }
+.shine { stroke: #ffe3b880; stroke-width: 1.6 }
+.knot-icon { display: block; flex: none; width: 48px; height: 36px }

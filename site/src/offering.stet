@@ -1,0 +1,61 @@
+// Where the player measures out a pile and hands it over.
+import ./grammar { Quantity, largest }
+import ./lesson { hint, most_offerings }
+import ./session
+
+pub view Offering() {
+  var pile: Quantity? = 7
+  var speech = "Bring me grain, stranger. I will tie what you bring, but I will not explain it."
+  live piles_left = most_offerings - session.visit.asked.size
+
+  fn offer() {
+    offered = @pile else return
+    @speech = match session.offer(offered) {
+      :accepted if @piles_left == 0 =>
+        "That is {offered}, and my last peg. The storehouse is waiting."
+      :accepted => remark(offered, session.visit.asked.size)
+      :repeated => "I have tied {offered} already, and would tie it no other way. Keep your grain."
+      :too_late => "My pegs are full. The storehouse is waiting."
+    }
+  }
+
+  fn ask_for_hint() {
+    if hint(session.language.grammar, session.visit.asked) is some(suggested) {
+      @pile = suggested
+      @speech = "If I were you, I would wonder about {suggested}."
+    } else {
+      @speech = "I have no secrets left. It is all there on the wall."
+    }
+  }
+
+  <section class="panel" aria-label="The keeper">
+    <p class="speech" role="status">{@speech}</p>
+    <form on.submit={offer()}>
+      <label for="pile">"Grains in the pile"</label>
+      <div class="measure">
+        <input
+          type="range"
+          aria-label="Pour grain"
+          min="1"
+          max={largest}
+          value={@pile else 1}
+          on.input={@pile = value}
+        />
+        <input id="pile" type="number" min="1" max={largest} required value={edit @pile}/>
+      </div>
+      <div class="choices">
+        <button class="primary" disabled={@piles_left == 0}>"Offer the pile"</button>
+        <button type="button" disabled={@piles_left == 0} on.click={ask_for_hint()}>"Hint"</button>
+      </div>
+      <p class="left">"{@piles_left.with_noun("offering", "offerings")} left"</p>
+    </form>
+  </section>
+}
+
+table remark(pile: Quantity, turn: Int) -> Text {
+  _ | 1      => "That is {pile}, as any child here could tell you."
+  _ | 2 or 6 => "So: {pile}. Hang it with the rest, and compare."
+  _ | 3 or 7 => "My grandmother tied {pile} just so."
+  _ | 4 or 8 => "There is one right way to tie {pile}, and this is it."
+  _ | _      => "Ah, {pile}. My fingers know that one by themselves."
+}

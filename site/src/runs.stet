@@ -1,0 +1,23 @@
+// Knots of one kind that follow each other are drawn, and spoken of, as a group.
+import ./language { Knot }
+
+pub data Run { knot: Knot, count: Int }
+
+pub fn runs_of(cord: [Knot]) -> List<Run> {
+  var runs = List<Run>()
+  for i, knot in cord {
+    if i > 0 and cord[i - 1] == knot {
+      runs[runs.size - 1].count += 1
+    } else {
+      runs.push(Run { knot, count: 1 })
+    }
+  }
+
+  runs
+}
+
+pub fn describe(cord: [Knot]) -> Text {
+  runs_of(cord).map(run => run.count.with_noun(run.knot.name, "{run.knot.name}s")).join(", ")
+}
+
+expect describe([:bow, :bow, :bead, :bow]) == "2 bows, 1 bead, 1 bow"
