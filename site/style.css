@@ -13,7 +13,7 @@
   --timber: #2a1e19;
 }
 
-body { background: radial-gradient(90rem 40rem at 15% 0, #35213a, transparent) no-repeat #16111a }
+body { min-height: 100dvh; background: radial-gradient(90rem 40rem at 15% 0, #35213a, transparent) no-repeat #16111a }
 button.primary { border-color: transparent; background: var(--grain); color: var(--ink); font-weight: 700 }
 button.primary:hover:enabled { background: #ffdb86 }
 input { accent-color: var(--grain) }

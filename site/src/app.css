@@ -1,4 +1,4 @@
-.page { max-width: 84rem; margin-inline: auto; padding: 1rem clamp(0.6rem, 2vw, 1.5rem) 2rem }
+.page { background: none; max-width: 84rem; margin-inline: auto; padding: 1rem clamp(0.6rem, 2vw, 1.5rem) 2rem }
 
 .masthead { display: flex; flex-wrap: wrap; gap: 0.5rem 1rem; align-items: center; margin-bottom: 1rem }
 hgroup { display: flex; flex: 1 1 auto; flex-flow: row wrap; gap: 0 1rem; align-items: baseline }

@@ -1,4 +1,4 @@
-import test_tabs { css, open_tab }
+import test_tabs { css, open_tab, wait }
 import ./helpers { knots_in, land_on, offer, rukahi, speech, vamoni }
 
 with test_tabs
@@ -70,4 +70,26 @@ test "a newcomer's island and cords outlast a reload" {
   before = (tab.texts(css("hgroup p")), knots_in(tab, ".pegs"))
   tab.reload()
   expect (tab.texts(css("hgroup p")), knots_in(tab, ".pegs")) == before
+}
+
+test "the pile has as many grains as the field or the slider says" {
+  tab = land_on(vamoni)
+  tab.type("Grains in the pile", "150")
+  expect tab.count(css(".grain")) == 150 and tab.value("Pour grain") == "150"
+  tab.type("Pour grain", "23")
+  expect tab.count(css(".grain")) == 23 and tab.value("Grains in the pile") == "23"
+  tab.type("Grains in the pile", "")
+  expect tab.count(css(".grain")) == 0
+}
+
+test "she ties a knot at a time, and a cord that's interrupted is still hung whole" {
+  tab = land_on(vamoni)
+  tab.type("Grains in the pile", "127")
+  tab.click("Offer the pile")
+  wait(900ms)
+  expect knots_in(tab, ".in-hand") == "diamond ring" and knots_in(tab, ".pegs") == "diamond ring"
+
+  offer(tab, [6])
+  expect knots_in(tab, ".in-hand") == "seed bow"
+  expect knots_in(tab, ".pegs li:nth-child(1)") == "diamond ring seed bow bow"
 }

@@ -1,5 +1,5 @@
 import json
-import test_tabs { BrowserTab, css, open_blank_tab }
+import test_tabs { BrowserTab, css, open_blank_tab, wait }
 import ./game { Game }
 import ./island { Island }
 import ./journal { Journal, storage_key }
@@ -24,6 +24,8 @@ pub fn offer(tab: BrowserTab, piles: [Int]) {
     tab.type("Grains in the pile", "{pile}")
     tab.click("Offer the pile")
   }
+
+  wait(7s)  // That's long enough to tie any cord.
 }
 
 // The knots that are really drawn inside an element, from the top down.

@@ -5,3 +5,6 @@ path { fill: none; stroke-linecap: round; stroke-linejoin: round }
 .bead { stroke: #1b110c; stroke-width: 1.2 }
 .shine { stroke: #ffe3b880; stroke-width: 1.6 }
 .knot-icon { display: block; flex: none; width: 48px; height: 36px }
+
+[data-knot] { animation: tighten 0.3s ease-out }
+@keyframes tighten { from { scale: 1.8; opacity: 0 } }

@@ -1,16 +1,21 @@
 // Where the player measures out a pile and hands it over.
 import ./grammar { Quantity, largest }
 import ./lesson { hint, most_offerings }
+import ./scene { Scene }
 import ./session
+import ./tying
 
 pub view Offering() {
   var pile: Quantity? = 7
   var speech = "Bring me grain, stranger. I will tie what you bring, but I will not explain it."
+  live cord_in_hand = tying.pile_in_hand.map(held => session.language.tie(held)) else []
   live piles_left = most_offerings - session.visit.asked.size
 
   fn offer() {
     offered = @pile else return
-    @speech = match session.offer(offered) {
+    outcome = session.offer(offered)
+    if outcome != :too_late { tying.tie(offered) }
+    @speech = match outcome {
       :accepted if @piles_left == 0 =>
         "That is {offered}, and my last peg. The storehouse is waiting."
       :accepted => remark(offered, session.visit.asked.size)
@@ -29,6 +34,7 @@ pub view Offering() {
   }
 
   <section class="panel" aria-label="The keeper">
+    <Scene grains={@pile else 0} cord={@cord_in_hand} knots_tied={tying.knots_tied}/>
     <p class="speech" role="status">{@speech}</p>
     <form on.submit={offer()}>
       <label for="pile">"Grains in the pile"</label>

@@ -3,6 +3,7 @@ import ./catalog
 import ./cord_art { CordArt }
 import ./lesson { most_offerings }
 import ./session
+import ./tying
 
 pub view Wall() {
   var is_sorted = false
@@ -16,7 +17,11 @@ pub view Wall() {
     </header>
     <ol class="pegs">
       for pile in if @is_sorted { asked.sorted() } else { asked } {
-        <li><b class="tag">{pile}</b><CordArt cord={session.language.tie(pile)}/></li>
+        knots_tied: Int? = if tying.pile_in_hand == pile { tying.knots_tied } else { none }
+        <li>
+          <b class="tag">{pile}</b>
+          <CordArt cord={session.language.tie(pile)} knots_tied={knots_tied}/>
+        </li>
       }
       for _ in asked.size..most_offerings { <li class="free" aria-hidden="true"></li> }
     </ol>
