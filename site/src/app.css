@@ -5,7 +5,7 @@ hgroup { display: flex; flex: 1 1 auto; flex-flow: row wrap; gap: 0 1rem; align-
 h1 { margin: 0; color: var(--grain); font-size: 1.9rem }
 hgroup p { margin: 0; color: var(--faded); font-style: italic }
 
-main { display: grid; grid-template-columns: minmax(0, 1fr); gap: 1rem; align-items: start }
+main { display: grid; grid-template-columns: minmax(0, 1fr); gap: 1rem }
 
 @media (min-width: 60rem) {
   .shore { grid-template-columns: minmax(20rem, 3fr) minmax(0, 7fr) }

@@ -1,3 +1,4 @@
+import ./notebook { Notebook }
 import ./offering { Offering }
 import ./session
 import ./wall { Wall }
@@ -15,6 +16,7 @@ view Page() {
     <main class="shore" key={island}>
       <Offering/>
       <Wall/>
+      <Notebook/>
     </main>
   </div>
 }

@@ -3,11 +3,13 @@
   width: 100%;
   max-width: 88px;
   margin-inline: auto;
+  overflow: visible;
   filter: drop-shadow(3px 4px 2px #0007);
   transform-origin: top;
   animation: sway 2.4s ease-out;
 }
 
+text { fill: var(--paper); font-size: 15px }
 .fray { stroke: #b9a07a; stroke-width: 1.3; stroke-linecap: round }
 
 @keyframes sway {

@@ -21,9 +21,9 @@ pub fn depths(cord: [Knot]) -> List<Int> {
 
 expect depths([:bow, :bow, :seed]) == [26, 51, 83]
 
-// A cord that hangs from the top of its own drawing. If it's still being tied, only its first
-// `knots_tied` knots show.
-pub view CordArt(cord: [Knot], knots_tied: Int? = none) {
+// A hanging cord, with a label for each knot. If it's still being tied, only its first `knots_tied`
+// knots show.
+pub view CordArt(cord: [Knot], labels: [Text], knots_tied: Int? = none) {
   positions = depths(cord)
   end = (positions.last() else first_depth) + tail
 
@@ -31,7 +31,10 @@ pub view CordArt(cord: [Knot], knots_tied: Int? = none) {
     <path class="fray" d="M0 {end}l-6 13M0 {end}l-2 16M0 {end}l2 15M0 {end}l6 12"/>
     <Twine path="M0 -4V{end}"/>
     for i, knot in cord[..knots_tied else cord.size] key i {
-      <g transform="translate(0 {positions[i]})"><KnotArt knot={knot}/></g>
+      <g transform="translate(0 {positions[i]})">
+        <KnotArt knot={knot}/>
+        if not labels[i].is_blank() { <text x="21" y="5">{labels[i]}</text> }
+      </g>
     }
   </svg>
 }

@@ -1,8 +1,14 @@
 // All that the browser keeps between visits.
 import json { Json }
 import ./game { Game }
+import ./language { Knot }
 
 pub const storage_key = "harvest-cords"
 
-pub data Journal { game: Game }
+pub data Journal { game: Game, notes: Notes = Notes {} }
 pub Journal is Json
+
+// The guesses are kept under the names of their knots.
+pub data Notes { guesses: Map<Text, Text> = Map(), jottings: Text = "" }
+
+pub fn Notes.guess(self, knot: Knot) -> Text { @guesses.get(knot.name) else "" }

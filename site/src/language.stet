@@ -1,5 +1,5 @@
 // A language is a grammar together with a knot for each of its signs.
-import ./grammar { Grammar, Quantity, Sign, largest }
+import ./grammar { Grammar, Quantity, Sign, largest, quantities }
 
 pub type Knot = seed | eight | barrel | ring | bow | diamond | tassel | bead
 
@@ -22,6 +22,12 @@ pub fn Language.knot(self, sign: Sign) -> Knot { @knots[Int(sign)] }
 
 pub fn Language.tie(self, quantity: Quantity) -> Cord {
   @grammar.spell(quantity).map(sign => @knot(sign))
+}
+
+// These are always in the same order, which says nothing about what they mean.
+pub fn Language.knots_in_use(self) -> List<Knot> {
+  tied = quantities().flat_map(quantity => @tie(quantity))
+  Knot.all.filter(knot => tied.has(knot))
 }
 
 // Returns none for a cord that the keeper would never tie.

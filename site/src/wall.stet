@@ -18,9 +18,14 @@ pub view Wall() {
     <ol class="pegs">
       for pile in if @is_sorted { asked.sorted() } else { asked } {
         knots_tied: Int? = if tying.pile_in_hand == pile { tying.knots_tied } else { none }
+        cord = session.language.tie(pile)
         <li>
           <b class="tag">{pile}</b>
-          <CordArt cord={session.language.tie(pile)} knots_tied={knots_tied}/>
+          <CordArt
+            cord={cord}
+            labels={cord.map(knot => session.notes.guess(knot))}
+            knots_tied={knots_tied}
+          />
         </li>
       }
       for _ in asked.size..most_offerings { <li class="free" aria-hidden="true"></li> }

@@ -1,0 +1,48 @@
+// The player's guesses at what each knot means, which also show beside the knots on every cord.
+import ./knot_art { KnotIcon }
+import ./language { Knot }
+import ./session
+
+pub view Notebook() {
+  live seen = session.knots_in_use.filter(has_been_seen)
+
+  <section class="notebook" aria-label="Your notebook">
+    <div>
+      <h2>"Your notebook"</h2>
+      <p>"Guess what a knot means, and your guess is chalked beside it on every cord."</p>
+      <ul>
+        for knot in @seen { <li><Guess knot={knot}/></li> }
+        for _ in @seen.size..session.knots_in_use.size {
+          <li class="unseen"><b aria-hidden="true">"?"</b><small>"not yet seen"</small></li>
+        }
+      </ul>
+    </div>
+    <textarea
+      aria-label="Jottings"
+      placeholder="Sums, hunches, second thoughts…"
+      value={session.notes.jottings}
+      on.input={session.jot(value)}
+    ></textarea>
+  </section>
+}
+
+// In the storehouse, the keeper lays out every knot that she uses.
+fn has_been_seen(knot: Knot) -> Bool {
+  session.stage != :offering
+    or session.visit.asked.any(pile => session.language.tie(pile).has(knot))
+}
+
+view Guess(knot: Knot) {
+  <label>
+    <KnotIcon knot={knot}/>
+    <small>{knot.name}</small>
+    <input
+      aria-label="Meaning of the {knot.name}"
+      maxlength="4"
+      autocomplete="off"
+      placeholder="?"
+      value={session.notes.guess(knot)}
+      on.input={session.guess(knot, value)}
+    />
+  </label>
+}
