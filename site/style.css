@@ -26,7 +26,7 @@ input { accent-color: var(--grain) }
   box-shadow: 0 8px 24px #0006;
 }
 
-h2 { margin: 0; color: var(--paper); font-size: 1.2rem }
+h2 { margin: 0; color: var(--paper); font-size: 1.2rem; outline: none }
 
 .speech { min-height: 4.4rem; margin: 0; padding: 0.8rem 1.1rem; color: var(--paper); font-style: italic; line-height: 1.3 }
 .speech::before { content: "“" }
@@ -56,6 +56,7 @@ h2 { margin: 0; color: var(--paper); font-size: 1.2rem }
 .wall > footer { margin-top: auto; background: #0004 }
 
 .pegs {
+  --beam: linear-gradient(#96653a, #6d4323 14px, #4c2c16 20px, #0005 20px, transparent 27px);
   display: grid;
   grid-template-columns: repeat(var(--pegs, 10), minmax(0, 1fr));
   margin: 0;
@@ -70,13 +71,18 @@ h2 { margin: 0; color: var(--paper); font-size: 1.2rem }
   background:
     radial-gradient(circle at 50% 10px, #dcae72 4px, #2a170b 5px 6px, transparent 7px),
     linear-gradient(#b9a07a 0 0) 50% 10px / 3px 20px no-repeat,
-    linear-gradient(#96653a, #6d4323 14px, #4c2c16 20px, #0005 20px, transparent 27px);
+    var(--beam);
   text-align: center;
 }
+
+/* The storehouse's cords hang from one thick rope instead. */
+.old-record { --beam: repeating-linear-gradient(120deg, #a58c66 0 5px, #4d3c28 7px 9px) 0 4px / 100% 12px no-repeat }
 
 .pegs > .free { background-size: auto, 0 0, auto }
 
 .tag {
+  position: relative;
+  z-index: 1;
   display: block;
   width: fit-content;
   min-width: 2.7rem;

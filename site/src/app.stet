@@ -1,6 +1,8 @@
+import widgets/dialog
 import ./notebook { Notebook }
 import ./offering { Offering }
 import ./session
+import ./storehouse { Storehouse }
 import ./wall { Wall }
 
 view Page() {
@@ -13,10 +15,11 @@ view Page() {
         <p>"Isle of {island.name()} · {island.level.promise}"</p>
       </hgroup>
     </header>
-    <main class="shore" key={island}>
-      <Offering/>
+    <main class.shore={session.stage == :offering} key={island}>
+      if session.stage == :offering { <Offering/> } else { <Storehouse/> }
       <Wall/>
       <Notebook/>
     </main>
+    <dialog.ConfirmDialog/>
   </div>
 }

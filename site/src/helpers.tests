@@ -40,3 +40,18 @@ pub fn knots_in(tab: BrowserTab, selector: Str) -> Text {
 }
 
 pub fn speech(tab: BrowserTab) -> Text { tab.texts(css(".speech")).join(" ") }
+
+pub fn enter_storehouse(tab: BrowserTab) {
+  tab.click("Go to the storehouse")
+  tab.click("I’m ready")
+}
+
+pub fn read_as(tab: BrowserTab, barley: Int, millet: Int, rice: Int) {
+  tab.type("Barley", "{barley}")
+  tab.type("Millet", "{millet}")
+  tab.type("Rice", "{rice}")
+}
+
+pub fn tie(tab: BrowserTab, knots: Str) {
+  for knot in knots.words() { tab.click("Tie the {knot}") }
+}

@@ -1,7 +1,6 @@
 .notebook {
   display: flex;
   flex-wrap: wrap;
-  grid-column: 1 / -1;
   gap: 0.8rem 1.5rem;
   padding: 0.8rem 1.1rem 1rem;
   border-radius: 14px;
@@ -9,7 +8,7 @@
   color: var(--ink);
 }
 
-.notebook > div { flex: 1 1 38rem }
+.notebook > div { flex: 1 1 31rem }
 h2 { display: inline; margin-right: 0.7rem; color: inherit }
 p { display: inline-block; margin: 0; color: #5a4430 }
 ul { display: flex; flex-wrap: wrap; gap: 0.5rem; margin: 0.6rem 0 0; padding: 0; list-style: none }
@@ -23,7 +22,7 @@ input { width: 100%; height: 1.9rem; min-height: 0; padding: 0; text-align: cent
 .unseen small { color: inherit; line-height: 1.1 }
 
 textarea {
-  flex: 1 1 20rem;
+  flex: 1 1 13rem;
   width: auto;
   min-height: 6.4rem;
   padding: 0 0.4rem;

@@ -9,7 +9,7 @@ pub view Notebook() {
   <section class="notebook" aria-label="Your notebook">
     <div>
       <h2>"Your notebook"</h2>
-      <p>"Guess what a knot means, and your guess is chalked beside it on every cord."</p>
+      <p>"Your guesses are chalked beside the knots."</p>
       <ul>
         for knot in @seen { <li><Guess knot={knot}/></li> }
         for _ in @seen.size..session.knots_in_use.size {
@@ -19,7 +19,7 @@ pub view Notebook() {
     </div>
     <textarea
       aria-label="Jottings"
-      placeholder="Sums, hunches, second thoughts…"
+      placeholder="Sums and hunches…"
       value={session.notes.jottings}
       on.input={session.jot(value)}
     ></textarea>

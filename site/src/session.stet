@@ -1,11 +1,13 @@
 // The state of the page, and every way in which it changes.
 import storage
+import extra/sortable
 import ./evidence
 import ./game { Game, Offer }
 import ./grammar { Quantity }
 import ./island { Island, last_number }
 import ./journal { Journal, storage_key }
 import ./language { Knot }
+import ./trial { Crop }
 
 var first_island = Island { level: :gentle, number: 1 + Random.below(last_number) }
 
@@ -13,8 +15,10 @@ live saved = storage.slot(storage_key, Journal { game: Game(@first_island) })
 
 pub live visit = @saved.value.game
 pub live notes = @saved.value.notes
+pub live draft = @saved.value.draft
 pub live stage = @visit.stage()
 pub live language = @visit.island.language()
+pub live trial = @visit.trial()
 pub live knots_in_use = @language.knots_in_use()
 pub live suspects_left = evidence.suspects(@language, @visit.asked).size
 
@@ -25,3 +29,19 @@ pub fn guess(knot: Knot, meaning: Str) {
 }
 
 pub fn jot(jottings: Str) { @saved.change(it => it.notes.jottings = jottings) }
+
+pub fn enter_storehouse() { @saved.change(it => it.game.enter_storehouse()) }
+
+pub fn read_as(crop: Crop, typed: Str) { @saved.change(it => it.draft.readings[crop.name] = typed) }
+
+pub fn tie(knot: Knot) { @saved.change(it => it.draft.tie(knot)) }
+
+pub fn untie(id: Int) { @saved.change(it => it.draft.untie(id)) }
+
+pub fn untie_all() { @saved.change(it => it.draft.knots.clear()) }
+
+pub fn move_knot(move: sortable.Move<Int>) {
+  @saved.change(it => move.apply(edit it.draft.knots, tied => tied.id))
+}
+
+pub fn hand_in() { @saved.change(it => it.hand_in()) }

@@ -1,7 +1,7 @@
 .wall { min-height: 29rem }
 
 .bare {
-  max-width: 22rem;
+  max-width: 27rem;
   margin: auto;
   padding: 1rem;
   color: var(--faded);

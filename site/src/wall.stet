@@ -1,4 +1,5 @@
 // The wall where the keeper hangs her cords.
+import widgets/dialog
 import ./catalog
 import ./cord_art { CordArt }
 import ./lesson { most_offerings }
@@ -31,10 +32,44 @@ pub view Wall() {
       for _ in asked.size..most_offerings { <li class="free" aria-hidden="true"></li> }
     </ol>
     if asked.is_empty() {
-      <p class="bare">"Ten pegs, for ten cords. Choose piles that will give her system away."</p>
+      <p class="bare">
+        if session.stage == :offering {
+          "Offer the keeper up to ten piles, and work out how she counts from the cords that she "
+          "ties. Then prove it in the storehouse."
+        } else {
+          "You offered her no grain."
+        }
+      </p>
     }
-    <footer><Doubt/></footer>
+    <footer>
+      <Doubt/>
+      if session.stage == :offering {
+        is_time = asked.size == most_offerings or session.suspects_left == 1
+        <button class.primary={is_time} on.click={await go_to_storehouse()}>
+          "Go to the storehouse"
+        </button>
+      }
+    </footer>
   </section>
+}
+
+fn go_to_storehouse() {
+  island = session.visit.island
+  unused = most_offerings - session.visit.asked.size
+  if unused > 0 {
+    loss = unused.with_noun("unused offering", "unused offerings")
+    is_ready = await dialog.confirm(
+      "Go to the storehouse?",
+      detail: "That starts the final test, and gives up your {loss}.",
+      accept: "I’m ready",
+      decline: "Not yet",
+    )
+
+    // Another tab may have sailed on while the question was open.
+    if not is_ready or session.visit.island != island { return }
+  }
+
+  session.enter_storehouse()
 }
 
 view Doubt() {

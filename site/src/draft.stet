@@ -1,0 +1,39 @@
+// An answer to the trial that the player is still working on.
+import json { Json }
+import ./catalog { most_knots }
+import ./game { Answer }
+import ./grammar { Quantity }
+import ./language { Cord, Knot }
+import ./trial { Crop }
+
+// The id lets a knot be followed as it's moved up and down the cord.
+pub data TiedKnot { id: Int, knot: Knot }
+
+// The readings are kept as they were typed, under the names of their crops.
+pub data Draft { readings: Map<Text, Text> = Map(), knots: List<TiedKnot> = [] }
+pub Draft is Json
+
+pub fn Draft.typed(self, crop: Crop) -> Text { @readings.get(crop.name) else "" }
+
+pub fn Draft.reading(self, crop: Crop) -> Quantity? {
+  Quantity.of(try @typed(crop).trim().to_int())
+}
+
+pub fn Draft.cord(self) -> Cord { @knots.map(tied => tied.knot) }
+
+pub fn Draft.is_full(self) -> Bool { @knots.size >= most_knots }
+
+pub fn Draft.tie(edit self, knot: Knot) {
+  if @is_full() { return }
+  id = 1 + (@knots.map(tied => tied.id).max() else 0)
+  @knots.push(TiedKnot { id, knot })
+}
+
+pub fn Draft.untie(edit self, id: Int) { @knots.retain(tied => tied.id != id) }
+
+// Returns none until each harvest has a reading and the total has a knot.
+pub fn Draft.answer(self) -> Answer? {
+  readings = Crop.all.filter_map(crop => @reading(crop))
+  if readings.size < Crop.all.size or @knots.is_empty() { return none }
+  Answer { readings, total: @cord() }
+}

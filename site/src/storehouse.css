@@ -1,0 +1,11 @@
+header { padding-bottom: 0 }
+.speech { min-height: 0; padding-block: 0.3rem 0.6rem }
+.pegs { grid-template-columns: repeat(3, minmax(0, 1fr)) minmax(8.5rem, 1.2fr) }
+
+.tag { display: grid; gap: 0; padding-bottom: 0.4rem; font-size: 1rem; font-weight: 700 }
+input { width: 3.1rem; height: 2rem; min-height: 0; padding: 0; font-size: 1.15rem; text-align: center }
+
+footer { row-gap: 0 }
+[role=status] { flex-basis: 100% }
+.fault { padding: 0 0 0.6rem; color: #ffb199 }
+small { flex: 1 1 10rem; color: var(--faded) }

@@ -1,0 +1,66 @@
+// The trial: three old harvests to read, and their missing total to tie.
+import ./cord_art { CordArt }
+import ./grammar { largest }
+import ./session
+import ./total_cord { KnotBasket, TotalCord }
+import ./trial { Crop }
+import ./verdict { find_fault }
+
+const task_set = "This record is older than I am, and mice have eaten its total. "
+  + "Read me the three harvests, and tie their sum as I would."
+
+pub view Storehouse() {
+  live earlier = session.visit.attempts.last()
+  live obstacle: Text? = match session.draft.answer() {
+    none => "Read each harvest as a number from 1 to {largest}, and tie the total."
+    some(answer) if @earlier == answer => "Change something before you show her again."
+    some(_) => none
+  }
+
+  // This isn't a form, since a stray Enter in a reading would use up a try.
+  <section class="wall storehouse" aria-labelledby="storehouse">
+    <header><h2 id="storehouse" tabindex="-1" autofocus>"The storehouse"</h2></header>
+    <p class="speech">{task_set}</p>
+    <KnotBasket/>
+    <ol class="pegs old-record">
+      for crop in Crop.all { <li><Harvest crop={crop}/></li> }
+      <li><TotalCord/></li>
+    </ol>
+    <footer>
+      <div role="status">
+        if @earlier is some(answer) {
+          <p class="speech fault">
+            "{find_fault(session.language, session.trial, answer)} Try once more."
+          </p>
+        }
+      </div>
+      <small>
+        {
+          @obstacle
+            else if @earlier is none { "You have two tries." } else { "This is your last try." }
+        }
+      </small>
+      <button class="primary" disabled={@obstacle is not none} on.click={session.hand_in()}>
+        "Show the keeper"
+      </button>
+    </footer>
+  </section>
+}
+
+view Harvest(crop: Crop) {
+  cord = session.language.tie(session.trial.harvest(crop))
+  typed = session.draft.typed(crop)
+
+  <label class="tag">
+    {crop.title}
+    <input
+      inputmode="numeric"
+      autocomplete="off"
+      placeholder="?"
+      aria-invalid={not typed.is_empty() and session.draft.reading(crop) is none}
+      value={typed}
+      on.input={session.read_as(crop, value)}
+    />
+  </label>
+  <CordArt cord={cord} labels={cord.map(knot => session.notes.guess(knot))}/>
+}

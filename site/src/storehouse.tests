@@ -1,0 +1,115 @@
+import test_tabs { BrowserTab, css, wait }
+import ./helpers { enter_storehouse, knots_in, land_on, offer, read_as, tie, vamoni }
+
+with test_tabs
+
+// With nothing offered, Vamoni's old record is 29 + 48 + 69 = 146.
+fn in_storehouse() -> BrowserTab {
+  tab = land_on(vamoni)
+  enter_storehouse(tab)
+  tab
+}
+
+fn total(tab: BrowserTab) -> Text {
+  names = List.filled_by(tab.count(css(".total li")), i => {
+    tab.attribute(css(".total li:nth-child({i + 1}) [data-knot]"), "data-knot") else "none"
+  })
+
+  names.join(" ")
+}
+
+test "the old record has a cord for each harvest" {
+  tab = in_storehouse()
+  expect knots_in(tab, ".old-record > :nth-child(1)") == "ring seed seed barrel"
+  expect knots_in(tab, ".old-record > :nth-child(2)") == "seed barrel tassel"
+  expect knots_in(tab, ".old-record > :nth-child(3)") == "ring ring ring seed seed barrel"
+}
+
+test "a harvest that was offered is left out of the record" {
+  tab = land_on(vamoni)
+  offer(tab, [48])
+  enter_storehouse(tab)
+  expect tab.count(css("svg[aria-label='1 seed, 1 barrel, 1 tassel']")) == 1
+}
+
+test "the player is asked before giving up offerings, but not if there are none left" {
+  tab = land_on(vamoni)
+  offer(tab, [1, 2, 3, 4, 5, 6, 7, 8, 9])
+  tab.click("Go to the storehouse")
+  expect tab.has_text(css("dialog"), "your 1 unused offering.")
+  tab.click("Not yet")
+  offer(tab, [10])
+  tab.click("Go to the storehouse")
+  expect tab.is_visible("The storehouse") and not tab.is_visible("Offer the pile")
+}
+
+test "knots can be tied and untied, and outlast a reload" {
+  tab = in_storehouse()
+  tie(tab, "ring bow ring seed")
+  tab.click("Untie knot 3, the ring")
+  tab.type("Millet", "4")
+  tab.reload()
+  expect total(tab) == "ring bow seed" and tab.value("Millet") == "4"
+  tab.click("Untie all")
+  expect total(tab) == ""
+}
+
+test "a knot can be dragged along the cord" {
+  tab = in_storehouse()
+  tie(tab, "ring bow seed")
+  tab.point_at(css(".total li:nth-child(3) .knot-icon"), 0.5, 0.5)
+  tab.pointer_down()
+  tab.point_at(css(".total"), 0.5, 0.4)
+  tab.point_at(css(".total"), 0.5, 0.08)
+  wait(300ms)
+  tab.pointer_up()
+  expect total(tab) == "seed ring bow"
+}
+
+test "the cord takes sixteen knots at most" {
+  tab = in_storehouse()
+  tie(tab, "bow ".repeat(16))
+  expect tab.is_disabled("Tie the bow") and tab.count(css(".total li")) == 16
+}
+
+test "a half-done answer can't be handed in" {
+  tab = in_storehouse()
+  read_as(tab, 29, 48, 69)
+  expect tab.is_disabled("Show the keeper")
+  tie(tab, "bow")
+  expect tab.is_enabled("Show the keeper")
+  tab.type("Rice", each("", "0", "151", "6.5", "many"))
+  expect tab.is_disabled("Show the keeper")
+}
+
+test "the keeper says which harvests were misread" {
+  (barley, millet, rice, expected) = each(
+    (29, 48, 69, "You read all three harvests rightly."),
+    (29, 4, 69, "You misread the millet."),
+    (69, 48, 29, "You misread the barley and the rice."),
+    (1, 2, 3, "You misread all three harvests."),
+  )
+  tab = in_storehouse()
+  read_as(tab, barley, millet, rice)
+  tie(tab, "ring bow")
+  tab.click("Show the keeper")
+  expect tab.texts(css(".fault"))
+    == ["{expected} Your total says 21, which is not their sum. Try once more."]
+  expect tab.is_disabled("Show the keeper")
+}
+
+test "the keeper says what's wrong with the total" {
+  (knots, expected) = each(
+    ("diamond ring ring seed bow", "Your total is right."),
+    ("bow seed ring ring diamond", "Your total has the right knots in the wrong order."),
+    (
+      "diamond ring ring bow bow bow bow bow bow",
+      "Your total is not a cord that I would ever tie.",
+    ),
+  )
+  tab = in_storehouse()
+  read_as(tab, 29, 48, 70)
+  tie(tab, knots)
+  tab.click("Show the keeper")
+  expect tab.has_text(css(".fault"), expected)
+}
