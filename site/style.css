@@ -28,6 +28,15 @@ input { accent-color: var(--grain) }
 
 h2 { margin: 0; color: var(--paper); font-size: 1.2rem; outline: none }
 
+.paper {
+  padding: 0.8rem 1.1rem 1rem;
+  border-radius: 14px;
+  background: linear-gradient(#eadab6, #dfcaa0);
+  color: var(--ink);
+}
+
+.paper h2 { color: inherit }
+
 .speech { min-height: 4.4rem; margin: 0; padding: 0.8rem 1.1rem; color: var(--paper); font-style: italic; line-height: 1.3 }
 .speech::before { content: "“" }
 .speech::after { content: "”" }
@@ -56,29 +65,44 @@ h2 { margin: 0; color: var(--paper); font-size: 1.2rem; outline: none }
 .wall > footer { margin-top: auto; background: #0004 }
 
 .pegs {
-  --beam: linear-gradient(#96653a, #6d4323 14px, #4c2c16 20px, #0005 20px, transparent 27px);
+  --beam: linear-gradient(#96653a, #6d4323 14px, #4c2c16 20px, #0005 20px, transparent);
+  isolation: isolate;
   display: grid;
   grid-template-columns: repeat(var(--pegs, 10), minmax(0, 1fr));
   margin: 0;
-  padding: 0;
+  padding: 0 0.9rem 0 0;
   list-style: none;
 }
 
+/* The storehouse's cords hang from one thick rope instead. */
+.old-record {
+  --beam: repeating-linear-gradient(120deg, #a58c66 0 5px, #4d3c28 7px 9px) 0 4px / 100% 12px no-repeat;
+}
+
 .pegs > li {
+  position: relative;
   min-height: 3.5rem;
   margin: 0;
   padding: 28px 0 0.6rem;
   background:
     radial-gradient(circle at 50% 10px, #dcae72 4px, #2a170b 5px 6px, transparent 7px),
-    linear-gradient(#b9a07a 0 0) 50% 10px / 3px 20px no-repeat,
-    var(--beam);
+    linear-gradient(#b9a07a 0 0) 50% 10px / 3px 20px no-repeat;
   text-align: center;
 }
 
-/* The storehouse's cords hang from one thick rope instead. */
-.old-record { --beam: repeating-linear-gradient(120deg, #a58c66 0 5px, #4d3c28 7px 9px) 0 4px / 100% 12px no-repeat }
+.pegs > .free { background-size: auto, 0 0 }
 
-.pegs > .free { background-size: auto, 0 0, auto }
+/* The first peg of each row draws the whole beam. */
+.pegs > li::before {
+  position: absolute;
+  inset: 0 auto auto 0;
+  z-index: -1;
+  width: 100cqw;
+  height: 27px;
+  background: var(--beam);
+}
+
+.pegs > :first-child::before { content: "" }
 
 .tag {
   position: relative;
@@ -97,6 +121,7 @@ h2 { margin: 0; color: var(--paper); font-size: 1.2rem; outline: none }
 
 @container (max-width: 38rem) {
   .pegs { grid-template-columns: repeat(var(--pegs, 5), minmax(0, 1fr)) }
+  .pegs > :nth-child(6)::before { content: "" }
 }
 
 @media (prefers-reduced-motion: reduce) {

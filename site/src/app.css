@@ -8,8 +8,10 @@ hgroup p { margin: 0; color: var(--faded); font-style: italic }
 main { display: grid; grid-template-columns: minmax(0, 1fr); gap: 1rem }
 
 @media (min-width: 60rem) {
-  main { grid-template-rows: 1fr auto; grid-template-columns: minmax(26rem, 3fr) minmax(0, 5fr) }
-  main:not(.shore) > :global(:first-child) { grid-row: span 2 }
-  .shore > :global(.notebook) { grid-column: 1 / -1 }
-  .shore { grid-template-columns: minmax(20rem, 3fr) minmax(0, 7fr) }
+  [data-stage=offering] { grid-template-columns: minmax(20rem, 3fr) minmax(0, 7fr) }
+  [data-stage=offering] > :global(.notebook) { grid-column: 1 / -1 }
+
+  main:not([data-stage=offering]) { grid-template-columns: minmax(26rem, 3fr) minmax(0, 5fr) }
+  main > :global(:is(.storehouse, .outcome)) { grid-row: span 2; align-self: start }
+  [data-stage=storehouse] { grid-template-rows: 1fr auto }
 }

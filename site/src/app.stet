@@ -1,4 +1,5 @@
 import widgets/dialog
+import ./ending { Outcome, Secrets }
 import ./notebook { Notebook }
 import ./offering { Offering }
 import ./session
@@ -15,10 +16,17 @@ view Page() {
         <p>"Isle of {island.name()} · {island.level.promise}"</p>
       </hgroup>
     </header>
-    <main class.shore={session.stage == :offering} key={island}>
-      if session.stage == :offering { <Offering/> } else { <Storehouse/> }
+    <main data-stage={session.stage.name} key={island}>
+      match session.stage {
+        :offering => <Offering/>
+        :storehouse => <Storehouse/>
+        :won | :lost => {
+          <Outcome/>
+          <Secrets/>
+        }
+      }
       <Wall/>
-      <Notebook/>
+      if session.stage is :offering | :storehouse { <Notebook/> }
     </main>
     <dialog.ConfirmDialog/>
   </div>

@@ -21,3 +21,5 @@
 
 @keyframes work { to { rotate: var(--swing) } }
 @keyframes blink { 0%, 94%, 100% { scale: 1 } 97% { scale: 1 0.1 } }
+
+.portrait { flex: none; width: 5.5rem; border-radius: 50%; background: linear-gradient(#4a2c5a, #e9895a) }

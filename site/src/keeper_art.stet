@@ -56,3 +56,9 @@ pub view Hands(is_tying: Bool) {
   <path d="M22 -120Q48 -112 38 -82Q28 -62 4 -58L-4 -82Q14 -90 22 -120Z" fill="#a13a2b"/>
   <path class="stitch" d="M1 -82L8 -61"/>
 }
+
+pub view Portrait() {
+  <svg class="portrait" viewBox="-60 -216 120 120" aria-hidden="true">
+    <Keeper is_tying={false}/>
+  </svg>
+}

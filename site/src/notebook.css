@@ -1,15 +1,6 @@
-.notebook {
-  display: flex;
-  flex-wrap: wrap;
-  gap: 0.8rem 1.5rem;
-  padding: 0.8rem 1.1rem 1rem;
-  border-radius: 14px;
-  background: linear-gradient(#eadab6, #dfcaa0);
-  color: var(--ink);
-}
-
+.notebook { display: flex; flex-wrap: wrap; gap: 0.8rem 1.5rem }
 .notebook > div { flex: 1 1 31rem }
-h2 { display: inline; margin-right: 0.7rem; color: inherit }
+h2 { display: inline; margin-right: 0.7rem }
 p { display: inline-block; margin: 0; color: #5a4430 }
 ul { display: flex; flex-wrap: wrap; gap: 0.5rem; margin: 0.6rem 0 0; padding: 0; list-style: none }
 li { width: 4.6rem; min-height: 6.2rem; margin: 0; padding: 0.35rem; border-radius: 9px; background: var(--timber) }

@@ -6,7 +6,7 @@ import ./session
 pub view Notebook() {
   live seen = session.knots_in_use.filter(has_been_seen)
 
-  <section class="notebook" aria-label="Your notebook">
+  <section class="paper notebook" aria-label="Your notebook">
     <div>
       <h2>"Your notebook"</h2>
       <p>"Your guesses are chalked beside the knots."</p>

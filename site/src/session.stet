@@ -7,6 +7,7 @@ import ./grammar { Quantity }
 import ./island { Island, last_number }
 import ./journal { Journal, storage_key }
 import ./language { Knot }
+import ./secrets { gloss }
 import ./trial { Crop }
 
 var first_island = Island { level: :gentle, number: 1 + Random.below(last_number) }
@@ -21,6 +22,12 @@ pub live language = @visit.island.language()
 pub live trial = @visit.trial()
 pub live knots_in_use = @language.knots_in_use()
 pub live suspects_left = evidence.suspects(@language, @visit.asked).size
+
+// What's chalked beside each knot of a cord: the player's guesses, and at the end, the truth.
+pub fn labels(quantity: Quantity) -> List<Text> {
+  if @stage is :won | :lost { return gloss(@language.grammar, quantity) }
+  @language.tie(quantity).map(knot => @notes.guess(knot))
+}
 
 pub fn offer(pile: Quantity) -> Offer { @saved.change(it => it.game.offer(pile)) }
 

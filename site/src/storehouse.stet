@@ -48,7 +48,7 @@ pub view Storehouse() {
 }
 
 view Harvest(crop: Crop) {
-  cord = session.language.tie(session.trial.harvest(crop))
+  harvest = session.trial.harvest(crop)
   typed = session.draft.typed(crop)
 
   <label class="tag">
@@ -62,5 +62,5 @@ view Harvest(crop: Crop) {
       on.input={session.read_as(crop, value)}
     />
   </label>
-  <CordArt cord={cord} labels={cord.map(knot => session.notes.guess(knot))}/>
+  <CordArt cord={session.language.tie(harvest)} labels={session.labels(harvest)}/>
 }

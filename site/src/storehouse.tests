@@ -57,10 +57,10 @@ test "knots can be tied and untied, and outlast a reload" {
 test "a knot can be dragged along the cord" {
   tab = in_storehouse()
   tie(tab, "ring bow seed")
-  tab.point_at(css(".total li:nth-child(3) .knot-icon"), 0.5, 0.5)
+  tab.point_at(css(".total li:nth-child(3) .knot-icon"), 0.0, 0.0)
   tab.pointer_down()
-  tab.point_at(css(".total"), 0.5, 0.4)
-  tab.point_at(css(".total"), 0.5, 0.08)
+  tab.point_at(css(".total"), 70.0, 60.0)
+  tab.point_at(css(".total"), 70.0, 12.0)
   wait(300ms)
   tab.pointer_up()
   expect total(tab) == "seed ring bow"

@@ -19,12 +19,11 @@ pub view Wall() {
     <ol class="pegs">
       for pile in if @is_sorted { asked.sorted() } else { asked } {
         knots_tied: Int? = if tying.pile_in_hand == pile { tying.knots_tied } else { none }
-        cord = session.language.tie(pile)
         <li>
           <b class="tag">{pile}</b>
           <CordArt
-            cord={cord}
-            labels={cord.map(knot => session.notes.guess(knot))}
+            cord={session.language.tie(pile)}
+            labels={session.labels(pile)}
             knots_tied={knots_tied}
           />
         </li>
@@ -83,7 +82,8 @@ view Doubt() {
     <div class="bar"><div style.width="{(100.0 * share).round()}%"></div></div>
     <p>
       if left == 1 {
-        "Only one way of counting fits these cords. Can you see it?"
+        "Only one way of counting fits these cords."
+        if session.stage == :offering { " Can you see it?" }
       } else {
         "{left} of the islands’ {known} ways of counting fit these cords."
       }

@@ -1,0 +1,70 @@
+import test_tabs { css }
+import ./helpers { enter_storehouse, knots_in, land_on, offer, read_as, rukahi, tie, vamoni }
+
+with test_tabs
+
+test "the right answer mends the record, and every knot gets its true worth" {
+  tab = land_on(vamoni)
+  offer(tab, [19])
+  tab.type("Meaning of the ring", "18")
+  enter_storehouse(tab)
+  read_as(tab, 29, 48, 69)
+  tie(tab, "diamond ring ring seed bow")
+  tab.click("Show the keeper")
+
+  expect tab.is_visible("The record is whole again")
+  expect tab.is_visible("You used 1 offering and 1 try.")
+  expect tab.texts(css(".old-record b")) == ["29", "48", "69", "146"]
+  expect tab.count(css(".mark", text: "✓ right")) == 4
+  expect tab.texts(css(".old-record > :nth-child(2) text")) == ["5", "−1", "×12"]
+  expect tab.texts(css("[aria-label='Your cords'] text")) == ["20", "−1"]
+  expect tab.texts(css(".secrets li")) == [
+    "The bow is worth 1.",
+    "The seed is worth 5.",
+    "The ring is worth 20.",
+    "The diamond is worth 100.",
+    "The barrel takes 1 away, for a count that’s 1 short of a multiple of 5.",
+    "The tassel marks whole dozens, and the other knots count them.",
+  ]
+
+  // Each pile is the first to show some knot, apart from 3, which shows where subtraction stops.
+  expect tab.texts(css(".secrets p")) == [
+    "They count in bases 5 and 4 by turns, with the largest place at the top of the cord.",
+    "These piles are enough to give it all away: 1, 3, 4, 12, 19, 99.",
+  ]
+}
+
+// With nothing offered, Rukahi's old record is 31 + 39 + 51 = 121.
+test "a slip can be mended, and a double click uses one try" {
+  tab = land_on(rukahi)
+  enter_storehouse(tab)
+  read_as(tab, 31, 39, 15)
+  tie(tab, "eight ring bead seed bead bow")
+  tab.double_click("Show the keeper")
+  tab.type("Rice", "51")
+  tab.click("Show the keeper")
+  expect tab.is_visible("The record is whole again")
+  expect tab.is_visible("You used 0 offerings and 2 tries.")
+}
+
+test "two wrong answers end the game, and a reload doesn't give a try back" {
+  tab = land_on(rukahi)
+  enter_storehouse(tab)
+  read_as(tab, 31, 27, 51)
+  for _ in 0..2 {
+    tie(tab, "eight bead")
+    tab.click("Show the keeper")
+    tab.reload()
+  }
+
+  expect tab.is_visible("The cords kept their secret")
+  expect tab.texts(css(".mark")) == ["✓ right", "not 27", "✓ right", "mistied"]
+  expect knots_in(tab, ".old-record > :nth-child(4)") == "eight ring bead seed bead bow"
+  expect tab.texts(css(".secrets li")) == [
+    "The bow counts 1 of its place.",
+    "The seed counts 5 of its place.",
+    "The ring takes 1 away, for a count up to 2 short of a multiple of 10.",
+    "The eight sets aside the first dozen, and the other knots count what’s left.",
+    "The bead parts the places, which are worth 1, 10 and 60.",
+  ]
+}

@@ -1,0 +1,64 @@
+// How a language is explained once the game is over.
+import ./grammar { Grammar, Quantity, Sign, dozen, quantities }
+import ./language { Knot, Language }
+
+// What each knot of a quantity's cord contributes, from the top down.
+pub fn gloss(grammar: Grammar, quantity: Quantity) -> List<Text> {
+  var signs = grammar.spell(quantity)
+  if grammar.is_largest_first { signs.reverse() }
+
+  var labels = List<Text>(), place = 0
+  for sign in signs {
+    if sign == :bead { place += 1 }
+    labels.push(match sign {
+      :bead => ""
+      :debt => "−1"
+      :dozen if grammar.dozens == :counted => "×{dozen}"
+      else => "{grammar.worth(sign) * place_worth(grammar, place)}"
+    })
+  }
+
+  if grammar.is_largest_first { labels.reverse() }
+  labels
+}
+
+fn place_worth(grammar: Grammar, place: Int) -> Int {
+  if place == 0 { 1 } else { grammar.base(place - 1) * place_worth(grammar, place - 1) }
+}
+
+pub fn explain_places(grammar: Grammar) -> Text {
+  (first, second) = (grammar.first_base, grammar.second_base)
+  bases = if first == second { "in base {first}" } else { "in bases {first} and {second} by turns" }
+  top = if grammar.is_largest_first { "largest" } else { "smallest" }
+  "They count {bases}, with the {top} place at the top of the cord."
+}
+
+pub data Secret { key knot: Knot, meaning: Text }
+
+pub fn explain_knots(language: Language) -> List<Secret> {
+  in_use = language.knots_in_use()
+  signs = Sign.all.filter(sign => in_use.has(language.knot(sign)))
+  signs.map(sign => Secret { knot: language.knot(sign), meaning: explain(language.grammar, sign) })
+}
+
+fn explain(grammar: Grammar, sign: Sign) -> Text {
+  match sign {
+    :bead => "parts the places, which are worth {list_places(grammar)}."
+    :debt => "takes 1 away, for a count {how_far(grammar.reach)} short of a multiple of {grammar.first_base}."
+    :dozen if grammar.dozens == :counted => "marks whole dozens, and the other knots count them."
+    :dozen => "sets aside the first dozen, and the other knots count what’s left."
+    _ if grammar.places == :own_signs => "is worth {grammar.worth(sign)}."
+    else => "counts {grammar.worth(sign)} of its place."
+  }
+}
+
+fn how_far(reach: Int) -> Text {
+  if reach == 1 { "that’s 1" } else { "up to {reach}" }
+}
+
+fn list_places(grammar: Grammar) -> Text {
+  beads = quantities().map(quantity => grammar.spell(quantity).count(sign => sign == :bead))
+  last = beads.max() else 0
+  lower = List.filled_by(last, place => "{place_worth(grammar, place)}")
+  "{lower.join(", ")} and {place_worth(grammar, last)}"
+}
