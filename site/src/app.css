@@ -4,6 +4,8 @@
 hgroup { display: flex; flex: 1 1 auto; flex-flow: row wrap; gap: 0 1rem; align-items: baseline }
 h1 { margin: 0; color: var(--grain); font-size: 1.9rem }
 hgroup p { margin: 0; color: var(--faded); font-style: italic }
+.tools { display: flex; flex-wrap: wrap }
+.tools button { padding-inline: 0.55rem }
 
 main { display: grid; grid-template-columns: minmax(0, 1fr); gap: 1rem }
 

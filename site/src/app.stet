@@ -1,12 +1,17 @@
+import icons { Icon }
 import widgets/dialog
+import widgets/toasts
 import ./ending { Outcome, Secrets }
 import ./notebook { Notebook }
 import ./offering { Offering }
 import ./session
 import ./storehouse { Storehouse }
+import ./voyage { SetSail }
 import ./wall { Wall }
 
 view Page() {
+  var is_setting_sail = false
+
   island = session.visit.island
 
   <div class="page dark">
@@ -15,19 +20,29 @@ view Page() {
         <h1>"The Harvest Cords"</h1>
         <p>"Isle of {island.name()} · {island.level.promise}"</p>
       </hgroup>
+      <div class="tools">
+        <button class="ghost" on.click={voyage.share_island()}>
+          <Icon name={icons.link}/>"Share"
+        </button>
+        <button class="ghost" on.click={@is_setting_sail = true}>
+          <Icon name={icons.sailboat}/>"New island"
+        </button>
+      </div>
     </header>
     <main data-stage={session.stage.name} key={island}>
       match session.stage {
         :offering => <Offering/>
         :storehouse => <Storehouse/>
         :won | :lost => {
-          <Outcome/>
+          <Outcome on.sail={@is_setting_sail = true}/>
           <Secrets/>
         }
       }
       <Wall/>
       if session.stage is :offering | :storehouse { <Notebook/> }
     </main>
+    if @is_setting_sail { <SetSail on.close={@is_setting_sail = false}/> }
     <dialog.ConfirmDialog/>
+    <toasts.ToastList/>
   </div>
 }

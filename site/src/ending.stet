@@ -10,7 +10,7 @@ import ./session
 import ./trial { Crop }
 import ./verdict { find_fault }
 
-pub view Outcome() {
+pub view Outcome(on.sail) {
   answer = session.visit.attempts.last() else return
   has_won = session.stage == :won
   piles = session.visit.asked.size.with_noun("offering", "offerings")
@@ -33,7 +33,10 @@ pub view Outcome() {
       </div>
     </div>
     <MendedRecord answer={answer}/>
-    <footer><span>"You used {piles} and {tries}."</span></footer>
+    <footer>
+      <span>"You used {piles} and {tries}."</span>
+      <button class="primary" on.click={on.sail()}>"Sail on"</button>
+    </footer>
   </section>
 }
 

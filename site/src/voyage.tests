@@ -1,0 +1,77 @@
+import test_tabs { BrowserTab, css, open_tab }
+import ./helpers { enter_storehouse, knots_in, land_on, offer, read_as, rukahi, tie, vamoni }
+
+with test_tabs
+
+fn sail(tab: BrowserTab, level: Str) { tab.click(css(".levels button", showing: level)) }
+
+test "sailing on warns of an unfinished game, and leaves all of it behind" {
+  tab = land_on(vamoni)
+  offer(tab, [47])
+  tab.type("Jottings", "Base five?")
+  tab.click("New island")
+  expect tab.has_text(css("dialog"), "You’ll lose your unfinished game on Vamoni.")
+  tab.click("Stay here")
+  expect tab.is_visible("9 offerings left")
+
+  tab.type("Grains in the pile", "98")
+  tab.click("Offer the pile")  // She's still tying this when the boat leaves.
+  tab.click("New island")
+  sail(tab, "Tangled")
+  expect tab.has_text(css("hgroup"), "Two twists") and tab.is_visible("10 offerings left")
+  expect tab.value("Jottings") == "" and knots_in(tab, ".in-hand") == ""
+}
+
+test "an island that's deciphered is counted once" {
+  tab = land_on(vamoni)
+  for _ in 0..2 {
+    tab.visit("/?island=fiendish-290")
+    enter_storehouse(tab)
+    read_as(tab, 29, 48, 69)
+    tie(tab, "diamond ring ring seed bow")
+    tab.click("Show the keeper")
+    tab.click("Sail on")
+    expect tab.texts(css(".levels small")) == ["1 deciphered"]
+    expect tab.has_text(css(".levels button", showing: "Fiendish"), "1 deciphered")
+    expect not tab.has_text(css("dialog"), "unfinished")
+    sail(tab, "Gentle")
+  }
+}
+
+test "a shared link brings a friend to the same island, with a bare wall" {
+  tab = land_on(vamoni)
+  offer(tab, [47])
+  tab.click("Share")
+  link = tab.copied() else ""
+  expect link.starts_with("http") and link.ends_with("/?island=fiendish-290")
+
+  friend = open_tab("/?island=fiendish-290", browser: "phone")
+  offer(friend, [19])
+  expect knots_in(friend, ".pegs") == "ring barrel" and friend.address() == "/"
+}
+
+test "a link doesn't end a game without asking" {
+  tab = land_on(rukahi)
+  offer(tab, [47])
+  tab.visit("/?island=fiendish-135")
+  expect tab.is_visible("9 offerings left") and tab.count(css("dialog")) == 0
+  tab.visit("/?island=fiendish-290")
+  tab.click("Stay here")
+  expect tab.is_visible("9 offerings left")
+  tab.visit("/?island=fiendish-290")
+  tab.click("Sail")
+  expect tab.has_text(css("hgroup"), "Vamoni") and tab.is_visible("10 offerings left")
+}
+
+test "a broken link says so" {
+  tab = open_tab("/?island={each("", "gentle", "gentle-0", "easy-5", "gentle-100000")}")
+  expect tab.is_visible("That link leads to no island.") and tab.is_visible("10 offerings left")
+}
+
+test "a question about one island isn't answered for the next" {
+  tab = land_on(vamoni)
+  tab.click("Go to the storehouse")
+  _ = open_tab("/?island=gentle-1")
+  if tab.is_visible("I’m ready") { tab.click("I’m ready") }
+  expect tab.has_text(css("hgroup"), "One twist") and tab.is_visible("10 offerings left")
+}
