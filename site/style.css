@@ -26,7 +26,9 @@ input { accent-color: var(--grain) }
   box-shadow: 0 8px 24px #0006;
 }
 
-h2 { margin: 0; color: var(--paper); font-size: 1.2rem; outline: none }
+h2 { color: var(--paper); outline: none }
+main h2 { margin: 0; font-size: 1.2rem }
+dialog h2 { font-size: 1.4rem }
 
 .paper {
   padding: 0.8rem 1.1rem 1rem;

@@ -2,6 +2,7 @@ import icons { Icon }
 import widgets/dialog
 import widgets/toasts
 import ./ending { Outcome, Secrets }
+import ./guide { Guide }
 import ./notebook { Notebook }
 import ./offering { Offering }
 import ./session
@@ -10,6 +11,7 @@ import ./voyage { SetSail }
 import ./wall { Wall }
 
 view Page() {
+  var is_reading_guide = false
   var is_setting_sail = false
 
   island = session.visit.island
@@ -21,6 +23,9 @@ view Page() {
         <p>"Isle of {island.name()} · {island.level.promise}"</p>
       </hgroup>
       <div class="tools">
+        <button class="ghost" on.click={@is_reading_guide = true}>
+          <Icon name={icons.book_open}/>"How to play"
+        </button>
         <button class="ghost" on.click={voyage.share_island()}>
           <Icon name={icons.link}/>"Share"
         </button>
@@ -41,6 +46,7 @@ view Page() {
       <Wall/>
       if session.stage is :offering | :storehouse { <Notebook/> }
     </main>
+    if @is_reading_guide { <Guide on.close={@is_reading_guide = false}/> }
     if @is_setting_sail { <SetSail on.close={@is_setting_sail = false}/> }
     <dialog.ConfirmDialog/>
     <toasts.ToastList/>

@@ -1,0 +1,10 @@
+import test_tabs { css, open_tab }
+
+test "the guide's examples show what their captions say" with test_tabs {
+  tab = open_tab("/")
+  tab.click("How to play")
+  expect tab.texts(css("figure .tag")) == ["31", "26", "21", "9", "56", "24"]
+  expect tab.texts(css("figure text")).join(" ") == "25 5 1 25 1 15 5 1 5 5 −1 50 5 1 1 1 ×12"
+  tab.click("Back to the cords")
+  expect tab.count(css("figure")) == 0
+}
