@@ -22,7 +22,7 @@ test "each pile's cord is hung under its number" {
 test "another island ties the same pile in its own way" {
   tab = land_on(rukahi)
   offer(tab, [127])
-  expect knots_in(tab, ".pegs li:nth-child(1)") == "eight seed bead seed bead bow"
+  expect knots_in(tab, ".pegs li:nth-child(1)") == "clover seed bead seed bead bow"
 }
 
 test "a pile that's offered twice costs one offering" {

@@ -3,7 +3,7 @@ import ./language { Knot }
 import ./runs { describe }
 
 const first_depth = 26
-const knot_spacing = 25
+const knot_spacing = 27
 const gap_between_runs = 7
 const tail = 46
 
@@ -19,7 +19,7 @@ pub fn depths(cord: [Knot]) -> List<Int> {
   found
 }
 
-expect depths([:bow, :bow, :seed]) == [26, 51, 83]
+expect depths([:bow, :bow, :seed]) == [26, 53, 87]
 
 // A hanging cord, with a label for each knot. If it's still being tied, only its first `knots_tied`
 // knots show.

@@ -39,7 +39,7 @@ test "a slip can be mended, and a double click uses one try" {
   tab = land_on(rukahi)
   enter_storehouse(tab)
   read_as(tab, 31, 39, 15)
-  tie(tab, "eight ring bead seed bead bow")
+  tie(tab, "clover ring bead seed bead bow")
   tab.double_click("Show the keeper")
   tab.type("Rice", "51")
   tab.click("Show the keeper")
@@ -52,19 +52,19 @@ test "two wrong answers end the game, and a reload doesn't give a try back" {
   enter_storehouse(tab)
   read_as(tab, 31, 27, 51)
   for _ in 0..2 {
-    tie(tab, "eight bead")
+    tie(tab, "clover bead")
     tab.click("Show the keeper")
     tab.reload()
   }
 
   expect tab.is_visible("The cords kept their secret")
   expect tab.texts(css(".mark")) == ["✓ right", "not 27", "✓ right", "mistied"]
-  expect knots_in(tab, ".old-record > :nth-child(4)") == "eight ring bead seed bead bow"
+  expect knots_in(tab, ".old-record > :nth-child(4)") == "clover ring bead seed bead bow"
   expect tab.texts(css(".secrets li")) == [
     "The bow counts 1 of its place.",
     "The seed counts 5 of its place.",
     "The ring takes 1 away, for a count up to 2 short of a multiple of 10.",
-    "The eight sets aside the first dozen, and the other knots count what’s left.",
+    "The clover sets aside the first dozen, and the other knots count what’s left.",
     "The bead parts the places, which are worth 1, 10 and 60.",
   ]
 }

@@ -9,7 +9,7 @@ import ./journal { Journal, storage_key }
 pub const vamoni = Island { level: :fiendish, number: 290 }
 
 // Here beads part the places 1, 10 and 60, with the smallest at the top. A bow is one and a seed
-// five. Up to two rings take one away each, and an eight sets the first dozen aside.
+// five. Up to two rings take one away each, and a clover sets the first dozen aside.
 pub const rukahi = Island { level: :fiendish, number: 135 }
 
 pub fn land_on(island: Island) -> BrowserTab {

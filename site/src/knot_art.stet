@@ -3,7 +3,7 @@ import ./language { Knot }
 
 table dye(knot: Knot) -> Literal {
   :seed    => "#ee6a4f"
-  :eight   => "#f5bf42"
+  :clover  => "#f5bf42"
   :barrel  => "#74a7f2"
   :ring    => "#f7efdc"
   :bow     => "#e18bd0"
@@ -16,7 +16,7 @@ table dye(knot: Knot) -> Literal {
 fn strands(knot: Knot) -> List<Text> {
   match knot {
     :seed => ["M-6.5 0Q-6 -6 0 -6.5", "M0 6.5Q6 6 6.5 0", "M-4.5 4.5L4.5 -4.5"]
-    :eight => ["M0 -11C8 -11 8 -4 0 0S-8 11 0 11", "M0 -11C-8 -11 -8 -4 0 0S8 11 0 11"]
+    :clover => ["M0 2C-17 -14 17 -14 0 2", "M0 2C22 -5 6 24 0 2", "M0 2C-22 -5 -6 24 0 2"]
     :barrel => ["M-5 -6L5 -9", "M-7 -1L7 -4", "M-7 4L7 1", "M-5 9L5 6"]
     :ring => ["M0 -9A9.5 9.5 0 0 0 0 10A9.5 9.5 0 0 0 0 -9Z", "M0 -11V-7"]
     :bow => ["M0 0C-21 -22 -21 22 0 0", "M0 0C21 -22 21 22 0 0", "M0 -4V4"]

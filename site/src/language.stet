@@ -1,7 +1,7 @@
 // A language is a grammar together with a knot for each of its signs.
 import ./grammar { Grammar, Quantity, Sign, largest, quantities }
 
-pub type Knot = seed | eight | barrel | ring | bow | diamond | tassel | bead
+pub type Knot = seed | clover | barrel | ring | bow | diamond | tassel | bead
 
 // The knots of a cord, from the top down.
 pub type Cord = List<Knot>

@@ -11,7 +11,7 @@ import ./session
 
 table emblem(level: Level) -> Knot {
   :gentle   => :seed
-  :tangled  => :eight
+  :tangled  => :clover
   :fiendish => :diamond
 }
 
