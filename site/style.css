@@ -13,8 +13,18 @@
   --timber: #2a1e19;
 }
 
-body { min-height: 100dvh; background: radial-gradient(90rem 40rem at 15% 0, #35213a, transparent) no-repeat #16111a }
-button.primary { border-color: transparent; background: var(--grain); color: var(--ink); font-weight: 700 }
+body {
+  min-height: 100dvh;
+  background: radial-gradient(90rem 40rem at 15% 0, #35213a, transparent) no-repeat #16111a;
+}
+
+button.primary {
+  border-color: transparent;
+  background: var(--grain);
+  color: var(--ink);
+  font-weight: 700;
+}
+
 button.primary:hover:enabled { background: #ffdb86 }
 input { accent-color: var(--grain) }
 
@@ -27,7 +37,7 @@ input { accent-color: var(--grain) }
 }
 
 h2 { color: var(--paper); outline: none }
-main h2 { margin: 0; font-size: 1.2rem }
+:where(main) h2 { margin: 0; font-size: 1.2rem }
 dialog h2 { font-size: 1.4rem }
 
 .paper {
@@ -39,7 +49,15 @@ dialog h2 { font-size: 1.4rem }
 
 .paper h2 { color: inherit }
 
-.speech { min-height: 4.4rem; margin: 0; padding: 0.8rem 1.1rem; color: var(--paper); font-style: italic; line-height: 1.3 }
+.speech {
+  min-height: 4.4rem;
+  margin: 0;
+  padding: 0.8rem 1.1rem;
+  color: var(--paper);
+  font-style: italic;
+  line-height: 1.3;
+}
+
 .speech::before { content: "“" }
 .speech::after { content: "”" }
 

@@ -1,5 +1,8 @@
 import test_tabs { css, open_tab, wait }
-import ./helpers { knots_in, land_on, offer, rukahi, speech, vamoni }
+import ./helpers {
+  enter_storehouse, knots_in, land_on, offer, read_as, rukahi, speech, tie, vamoni,
+}
+import ./journal { storage_key }
 
 with test_tabs
 
@@ -53,7 +56,7 @@ test "there's no eleventh offering, even from two tabs that take turns" {
 
 test "hints lead to a single way of counting, and cost nothing until they're offered" {
   tab = land_on(vamoni)
-  expect tab.is_visible("884 of the islands’ 884 ways of counting fit these cords.")
+  expect tab.is_visible("These islands have 884 ways of counting. Which is hers?")
   tab.click("Hint")
   expect tab.value("Grains in the pile") == "1" and tab.is_visible("10 offerings left")
   while not speech(tab).contains("no secrets left") {
@@ -70,6 +73,7 @@ test "a newcomer's island and cords outlast a reload" {
   before = (tab.texts(css("hgroup p")), knots_in(tab, ".pegs"))
   tab.reload()
   expect (tab.texts(css("hgroup p")), knots_in(tab, ".pegs")) == before
+  expect speech(tab).contains("Your cords are where you left them.")
 }
 
 test "the pile has as many grains as the field or the slider says" {
@@ -92,4 +96,45 @@ test "she ties a knot at a time, and a cord that's interrupted is still hung who
   offer(tab, [6])
   expect knots_in(tab, ".in-hand") == "seed bow"
   expect knots_in(tab, ".pegs li:nth-child(1)") == "diamond ring seed bow bow"
+}
+
+// One knot for 3 means a base or a bundle of three. Two pairs of bases begin with 3, and each has
+// 12 variations. Bundles of three come with bases 6 (18 variations), 7, 9 and 9 (24 each).
+test "the wall counts the ways of counting that still fit" {
+  tab = open_tab("/?island=gentle-21")  // Its first base is 3.
+  offer(tab, [3])
+  expect tab.is_visible("114 of the islands’ 884 ways of counting fit these cords.")
+  expect (tab.attribute(css(".bar div"), "style") else "").contains("30%")
+}
+
+test "a save that can't be read gives a new game" {
+  tab = open_tab("/")
+  tab.store(:local, storage_key, `{"game": 5}`)
+  tab.reload()
+  offer(tab, [5])
+  expect tab.is_visible("9 offerings left")
+}
+
+test "each stage fits a phone, and takes the focus when it begins" {
+  tab = land_on(vamoni)
+  tab.resize(340, 700)
+  offer(tab, [98])
+  expect not tab.overflows_horizontally(css("html"))
+  enter_storehouse(tab)
+  expect tab.is_focused(css("#storehouse"))
+  read_as(tab, 1, 2, 3)
+  for _ in 0..2 {
+    tie(tab, "bow")
+    expect not tab.overflows_horizontally(css(".storehouse"))
+    tab.click("Show the keeper")
+  }
+
+  expect tab.is_focused(css("#outcome")) and not tab.overflows_horizontally(css("html"))
+}
+
+test "clicking and typing at random breaks nothing" {
+  set_time_limit(2m)
+  tab = land_on(rukahi)
+  if each(false, true) { enter_storehouse(tab) }
+  tab.run_random_steps(60)
 }

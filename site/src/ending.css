@@ -13,6 +13,14 @@
 footer { color: var(--faded) }
 
 .secrets p { margin: 0.3rem 0 0 }
-ul { display: grid; grid-template-columns: repeat(auto-fill, minmax(min(17rem, 100%), 1fr)); gap: 0.5rem 1.2rem; margin: 0.8rem 0; padding: 0 }
+
+ul {
+  display: grid;
+  grid-template-columns: repeat(auto-fill, minmax(min(17rem, 100%), 1fr));
+  gap: 0.5rem 1.2rem;
+  margin: 0.8rem 0;
+  padding: 0;
+}
+
 ul li { display: flex; gap: 0.7rem; align-items: center; margin: 0; line-height: 1.2 }
 ul :global(.knot-icon) { border-radius: 8px; background: var(--timber) }

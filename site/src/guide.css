@@ -1,6 +1,11 @@
 .guide { width: 50rem; max-width: calc(100vw - 1.5rem) }
 h3 { color: var(--grain); font-size: 1.05rem }
-.examples { display: grid; grid-template-columns: repeat(auto-fill, minmax(min(17rem, 100%), 1fr)); gap: 0.6rem }
+
+.examples {
+  display: grid;
+  grid-template-columns: repeat(auto-fill, minmax(min(17rem, 100%), 1fr));
+  gap: 0.6rem;
+}
 
 figure {
   display: grid;

@@ -3,7 +3,16 @@
 h2 { display: inline; margin-right: 0.7rem }
 p { display: inline-block; margin: 0; color: #5a4430 }
 ul { display: flex; flex-wrap: wrap; gap: 0.5rem; margin: 0.6rem 0 0; padding: 0; list-style: none }
-li { width: 4.6rem; min-height: 6.2rem; margin: 0; padding: 0.35rem; border-radius: 9px; background: var(--timber) }
+
+li {
+  width: 4.6rem;
+  min-height: 6.2rem;
+  margin: 0;
+  padding: 0.35rem;
+  border-radius: 9px;
+  background: var(--timber);
+}
+
 label, .unseen { display: grid; gap: 0; place-content: center; justify-items: center }
 label small { color: var(--faded) }
 input { width: 100%; height: 1.9rem; min-height: 0; padding: 0; text-align: center }

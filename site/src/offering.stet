@@ -7,7 +7,7 @@ import ./tying
 
 pub view Offering() {
   var pile: Quantity? = 7
-  var speech = "Bring me grain, stranger. I will tie what you bring, but I will not explain it."
+  var speech = greeting(session.visit.asked.size)
   live cord_in_hand = tying.pile_in_hand.map(held => session.language.tie(held)) else []
   live piles_left = most_offerings - session.visit.asked.size
 
@@ -37,8 +37,9 @@ pub view Offering() {
     <Scene grains={@pile else 0} cord={@cord_in_hand} knots_tied={tying.knots_tied}/>
     <p class="speech" role="status">{@speech}</p>
     <form on.submit={offer()}>
-      <label for="pile">"Grains in the pile"</label>
       <div class="measure">
+        <label for="pile">"Grains in the pile"</label>
+        <small>"1 to {largest}"</small>
         <input
           type="range"
           aria-label="Pour grain"
@@ -56,6 +57,16 @@ pub view Offering() {
       <p class="left">"{@piles_left.with_noun("offering", "offerings")} left"</p>
     </form>
   </section>
+}
+
+fn greeting(cords_tied: Int) -> Text {
+  if cords_tied == 0 {
+    "Bring me grain, stranger. I will tie what you bring, but I will not explain it."
+  } else if cords_tied < most_offerings {
+    "There you are again. Your cords are where you left them."
+  } else {
+    "There you are again. My pegs are full, and the storehouse is waiting."
+  }
 }
 
 table remark(pile: Quantity, turn: Int) -> Text {

@@ -1,9 +1,21 @@
 header { padding-bottom: 0 }
 .speech { min-height: 0; padding-block: 0.3rem 0.6rem }
-.pegs { grid-template-columns: repeat(3, minmax(0, 1fr)) minmax(8.5rem, 1.2fr) }
 
-.tag { display: grid; gap: 0; padding-bottom: 0.4rem; font-size: 1rem; font-weight: 700 }
-input { width: 3.1rem; height: 2rem; min-height: 0; padding: 0; font-size: 1.15rem; text-align: center }
+.pegs {
+  grid-template-columns: repeat(3, minmax(0, 1fr)) minmax(7.2rem, 1.2fr);
+  padding: 0;
+}
+
+.tag { display: grid; gap: 0; padding: 0.05rem 0.3rem 0.3rem; font-size: 1rem; font-weight: 700 }
+
+input {
+  width: 3.1rem;
+  height: 2rem;
+  min-height: 0;
+  padding: 0;
+  font-size: 1.15rem;
+  text-align: center;
+}
 
 footer { row-gap: 0 }
 [role=status] { flex-basis: 100% }

@@ -81,7 +81,9 @@ view Doubt() {
   <div class="doubt">
     <div class="bar"><div style.width="{(100.0 * share).round()}%"></div></div>
     <p>
-      if left == 1 {
+      if left == known {
+        "These islands have {known} ways of counting. Which is hers?"
+      } else if left == 1 {
         "Only one way of counting fits these cords."
         if session.stage == :offering { " Can you see it?" }
       } else {
