@@ -2,7 +2,7 @@
 import json { Json }
 import ./grammar { Quantity }
 import ./island { Island }
-import ./language { Cord }
+import ./language { Cord, Language, has_exactly_one_cord }
 import ./lesson { most_offerings }
 import ./trial { Crop, Trial, set_trial }
 
@@ -34,7 +34,7 @@ pub fn Game.new(island: Island) -> Game { Game { island } }
 
 pub fn Game.stage(self) -> Stage {
   if not @has_seen_trial { return :offering }
-  if @attempts.any(answer => @is_right(answer)) { return :won }
+  if @attempts.any(answer => answer.is_right(@island.language(), @trial())) { return :won }
   if @attempts.size == most_attempts { :lost } else { :storehouse }
 }
 
@@ -59,6 +59,8 @@ pub fn Game.trial(self) -> Trial {
 
 // Handing in the same answer again, as by a double click, doesn't use up an attempt.
 pub fn Game.hand_in(edit self, answer: Answer) {
+  claim identical(self, Game { ..old self, attempts: @attempts })
+
   if @stage() == :storehouse and not @attempts.has(answer) { @attempts.push(answer) }
 }
 
@@ -66,8 +68,12 @@ pub fn Answer.reads_rightly(self, trial: Trial, crop: Crop) -> Bool {
   @readings.get(Int(crop)) == trial.harvest(crop)
 }
 
-fn Game.is_right(self, answer: Answer) -> Bool {
-  trial = @trial()
-  Crop.all.all(crop => answer.reads_rightly(trial, crop))
-    and @island.language().read(answer.total) == trial.total
+fn Answer.is_right(self, language: Language, trial: Trial) -> Bool {
+  spec are_readings_right = @readings.get(0) == trial.barley
+    and @readings.get(1) == trial.millet
+    and @readings.get(2) == trial.rice
+  claim result == (are_readings_right and @total == language.tie(trial.total))
+
+  proof has_exactly_one_cord(language, trial.total, @total)
+  Crop.all.all(crop => @reads_rightly(trial, crop)) and language.read(@total) == trial.total
 }

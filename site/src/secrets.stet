@@ -44,7 +44,7 @@ pub fn explain_knots(language: Language) -> List<Secret> {
 fn explain(grammar: Grammar, sign: Sign) -> Text {
   match sign {
     :bead => "parts the places, which are worth {list_places(grammar)}."
-    :debt => "takes 1 away, for a count {how_far(grammar.reach)} short of a multiple of {grammar.first_base}."
+    :debt => explain_debt(grammar)
     :dozen if grammar.dozens == :counted => "marks whole dozens, and the other knots count them."
     :dozen => "sets aside the first dozen, and the other knots count what’s left."
     _ if grammar.places == :own_signs => "is worth {grammar.worth(sign)}."
@@ -52,8 +52,9 @@ fn explain(grammar: Grammar, sign: Sign) -> Text {
   }
 }
 
-fn how_far(reach: Int) -> Text {
-  if reach == 1 { "that’s 1" } else { "up to {reach}" }
+fn explain_debt(grammar: Grammar) -> Text {
+  how_far = if grammar.reach == 1 { "that’s 1" } else { "up to {grammar.reach}" }
+  "takes 1 away, for a count {how_far} short of a multiple of {grammar.first_base}."
 }
 
 fn list_places(grammar: Grammar) -> Text {
