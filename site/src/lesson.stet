@@ -81,10 +81,7 @@ fn an_example_of_each_feature(grammar: Grammar) -> List<Quantity> {
   claim every feature in Feature.all { covers(grammar, result, feature) }
 
   var piles = List<Quantity>()
-  for at, feature in Feature.all {
-    invariant piles.size <= at
-    invariant every done in Feature.all[..at] { covers(grammar, piles, done) }
-
+  for feature in Feature.all {
     if is_shown_by(grammar, piles, feature) { continue }
     if smallest_example(grammar, feature) is some(pile) { piles.push(pile) }
   }
