@@ -22,6 +22,16 @@ test "each pile's cord is hung under its number" {
   expect knots_in(tab, ".pegs li:nth-child(1)") == "ring barrel"
 }
 
+test "knots run down the cord in order, with a gap where their kind changes" {
+  tab = land_on(vamoni)
+  offer(tab, [7])
+  drawing = each(".cord", ".in-hand")
+  for i, depth in [26, 60, 87] {
+    knot = css("{drawing} > g:nth-of-type({i + 1})")
+    expect tab.attribute(knot, "transform") == "translate(0 {depth})"
+  }
+}
+
 test "another island ties the same pile in its own way" {
   tab = land_on(rukahi)
   offer(tab, [127])

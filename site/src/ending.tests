@@ -67,4 +67,7 @@ test "two wrong answers end the game, and a reload doesn't give a try back" {
     "The clover sets aside the first dozen, and the other knots count what’s left.",
     "The bead parts the places, which are worth 1, 10 and 60.",
   ]
+
+  tab.click("Sail on")
+  expect tab.count(css(".levels button")) == 3 and tab.count(css(".levels small")) == 0
 }

@@ -110,6 +110,16 @@ test "the keeper says what's wrong with the total" {
   tab = in_storehouse()
   read_as(tab, 29, 48, 70)
   tie(tab, knots)
+  expect tab.is_visible("You have two tries.")
   tab.click("Show the keeper")
   expect tab.has_text(css(".fault"), expected)
+  expect tab.is_visible("Change something before you show her again.")
+  tab.type("Rice", "69")
+  expect tab.is_visible("This is your last try.")
+}
+
+test "every knot that she uses is laid out, under the player's guess if there is one" {
+  tab = in_storehouse()
+  tab.type("Meaning of the diamond", "100")
+  expect tab.texts(css(".basket small")) == ["seed", "barrel", "ring", "bow", "100", "tassel"]
 }
