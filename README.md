@@ -26,8 +26,8 @@ drawn.
 
 **Each number from 1 to 150 has exactly one cord, which reads back as that number.** This is proved for
 every grammar and every assignment of knots. So is that its signs add up to the number, by a separate
-definition of what signs mean, that no two numbers share a cord, and that no cord is bare. That a
-grammar uses the bases and twists that it's described as having is only tested.
+definition of what signs mean, that no two numbers share a cord, and that no cord is bare. What each sign
+is worth, and that a grammar uses the twists that it's described as having, are only tested.
 
 **The final test avoids the numbers that were asked.** This is proved of its three harvests and of their
 total. That those four differ from each other is only tested.
@@ -40,7 +40,8 @@ A test also goes through all 884 grammars, and checks that each one's lesson rul
 
 **An answer is marked right just when it has the three harvests and the keeper's own cord for the
 total.** This is proved. So is that a game has at most ten offerings and two tries, that a repeated pile
-costs nothing, and that no pile is accepted once the test has been seen.
+costs nothing, and that no pile is accepted once the test has been seen. Going from the marks to a win
+or a loss is only tested.
 
 These are only tested:
 
