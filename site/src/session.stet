@@ -1,13 +1,13 @@
 // The state of the page, and every way in which it changes.
 import storage
 import extra/sortable
+import ./chalk { chalk }
 import ./evidence
 import ./game { Game, Offer }
 import ./grammar { Quantity }
 import ./island { Island, last_number }
 import ./journal { Journal, storage_key }
 import ./language { Knot }
-import ./secrets { gloss }
 import ./trial { Crop }
 
 var first_island = Island { level: :gentle, number: 1 + Random.below(last_number) }
@@ -25,11 +25,7 @@ pub live trial = @visit.trial()
 pub live knots_in_use = @language.knots_in_use()
 pub live suspects_left = evidence.suspects(@language, @visit.asked).size
 
-// What's chalked beside each knot of a cord: the player's guesses, and at the end, the truth.
-pub fn labels(quantity: Quantity) -> List<Text> {
-  if @stage is :won | :lost { return gloss(@language.grammar, quantity) }
-  @language.tie(quantity).map(knot => @notes.guess(knot))
-}
+pub fn labels(quantity: Quantity) -> List<Text> { chalk(@stage, @language, @notes, quantity) }
 
 pub fn offer(pile: Quantity) -> Offer { @saved.change(it => it.game.offer(pile)) }
 
