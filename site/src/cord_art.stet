@@ -9,6 +9,10 @@ const tail = 46
 
 // How far down the cord each knot sits.
 pub fn depths(cord: [Knot]) -> List<Int> {
+  // The knots hang in order, and none hides another.
+  claim result.size == cord.size
+  claim every i in 1..result.size { result[i] - result[i - 1] >= knot_spacing }
+
   var found = List<Int>(), depth = first_depth
   for i, knot in cord {
     if i > 0 and cord[i - 1] != knot { depth += gap_between_runs }

@@ -26,6 +26,14 @@ fn strands(knot: Knot) -> List<Text> {
   }
 }
 
+// No two knots share a dye or a strand, and only the bead, which has its own shape, has no strands.
+pub proof fn never_look_alike(a: Knot, b: Knot) {
+  require a != b
+  claim dye(a) != dye(b)
+  claim every strand in strands(a) { not strands(b).has(strand) }
+  claim strands(a).is_empty() == (a == :bead)
+}
+
 // A knot, centered on the origin of the drawing that it's in.
 pub view KnotArt(knot: Knot) {
   <g data-knot={knot.name}>

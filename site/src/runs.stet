@@ -21,3 +21,15 @@ pub fn describe(cord: [Knot]) -> Text {
 }
 
 expect describe([:bow, :bow, :bead, :bow]) == "2 bows, 1 bead, 1 bow"
+
+// Someone who uses a screen reader has only these words to go by.
+test "a cord can be tied again from its description" (cord: List<Knot>) {
+  var tied = List<Knot>()
+  for words in describe(cord).split_text(", ") {
+    (count, some(noun)) = words.cut(' ') else continue
+    knot = Knot.from_name(noun.strip_suffix("s") else noun) else panic("it names a knot")
+    tied.grow_by(count.to_int() else panic("it begins with a count"), knot)
+  }
+
+  expect tied == cord
+}
