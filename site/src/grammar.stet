@@ -50,7 +50,7 @@ pub fn Grammar.worth(self, sign: Sign) -> Int {
 }
 
 // What any row of signs adds up to. This is the reader's side of the bargain, so it knows nothing
-// of how `spell` chooses its signs.
+// of how `spell` chooses its signs, and doesn't take their values from `worth`.
 pub spec fn Grammar.meaning(self, signs: [Sign]) -> Int {
   @sum_up(if @is_largest_first { signs.reversed() } else { signs }, 0)
 }
@@ -58,10 +58,16 @@ pub spec fn Grammar.meaning(self, signs: [Sign]) -> Int {
 spec fn Grammar.sum_up(self, signs: [Sign], place: Int) -> Int {
   sign = signs.first() else return 0
   base = if place % 2 == 0 { @first_base } else { @second_base }
+  if sign == :bead { return base * @sum_up(signs[1..], place + 1) }
+  rest = @sum_up(signs[1..], place)
   match sign {
-    :bead => base * @sum_up(signs[1..], place + 1)
-    :dozen if @dozens == :counted => dozen * @sum_up(signs[1..], place)
-    else => @worth(sign) + @sum_up(signs[1..], place)
+    :dozen => if @dozens == :counted { 12 * rest } else { 12 + rest }
+    :debt => rest - 1
+    :bundle => if @places is :beads_and_bundles(size) { size + rest } else { rest }
+    :second => @first_base + rest
+    :third => @second_base * @first_base + rest
+    :fourth => @first_base * @second_base * @first_base + rest
+    else => 1 + rest
   }
 }
 

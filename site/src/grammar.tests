@@ -1,3 +1,6 @@
+import ./catalog
+import ./odometer { spell_slowly }
+
 const fives = Grammar { first_base: 5, second_base: 5 }
 
 test "each place may have a sign of its own, and an empty place has none" {
@@ -49,4 +52,13 @@ test "whole dozens may be counted, and their count follows the other rules" {
   expect grammar.spell(12) == [:dozen, :one]
   expect grammar.spell(25) == [:third]
   expect grammar.spell(48) == [:dozen, :debt, :second]
+}
+
+test "every number in every grammar is spelled as an odometer would have it" {
+  set_time_limit(2m)
+  for grammar in catalog.grammars {
+    for quantity in 1..=150 {
+      expect grammar.spell(quantity) == spell_slowly(grammar, quantity)
+    }
+  }
 }
