@@ -1,9 +1,10 @@
 // One visit to an island: the offerings, and then the trial.
 import json { Json }
+import ./fairness { is_familiar }
 import ./grammar { Quantity }
 import ./island { Island }
 import ./language { Cord, Language, has_exactly_one_cord }
-import ./lesson { most_offerings }
+import ./lesson { lesson_for, most_offerings }
 import ./trial { Crop, Trial, set_trial }
 
 pub const most_attempts = 2
@@ -53,6 +54,13 @@ pub fn Game.enter_storehouse(edit self) { @has_seen_trial = true }
 
 pub fn Game.trial(self) -> Trial {
   claim every number in result.numbers() { not @asked.has(number) }
+
+  // Other piles would have shown all that the player needs, in the grammar that she ties with.
+  spec grammar = @island.language().grammar
+  spec lesson = lesson_for(grammar)
+  claim every number in result.numbers() {
+    is_familiar(grammar, lesson, number) and not lesson.has(number)
+  }
 
   set_trial(@island.grammar(), @asked, @island.number)
 }

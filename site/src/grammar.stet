@@ -71,9 +71,22 @@ spec fn Grammar.sum_up(self, signs: [Sign], place: Int) -> Int {
   }
 }
 
+// Whether a sign belongs to this way of counting at all.
+pub spec fn Grammar.has_sign(self, sign: Sign) -> Bool {
+  match sign {
+    :one => true
+    :second | :third | :fourth => @places == :own_signs
+    :bead => @places != :own_signs
+    :bundle => @places is :beads_and_bundles(_)
+    :debt => @reach > 0
+    :dozen => @dozens != :ordinary
+  }
+}
+
 // The signs for a quantity, from the top of the cord down.
 pub fn Grammar.spell(self, quantity: Quantity) -> List<Sign> {
   claim @meaning(result) == quantity
+  claim every sign in result { @has_sign(sign) }
 
   signs = @spell_with_dozens(quantity)
   if @is_largest_first { signs.reversed() } else { signs }
@@ -82,6 +95,7 @@ pub fn Grammar.spell(self, quantity: Quantity) -> List<Sign> {
 // This and the functions below it put the smallest place first.
 fn Grammar.spell_with_dozens(self, quantity: Quantity) -> List<Sign> {
   claim @sum_up(result, 0) == quantity
+  claim every sign in result { @has_sign(sign) }
 
   match @dozens {
     :set_aside if quantity >= dozen => [Sign.dozen] + @spell_with_debts(quantity - dozen)
@@ -92,6 +106,7 @@ fn Grammar.spell_with_dozens(self, quantity: Quantity) -> List<Sign> {
 
 fn Grammar.spell_with_debts(self, number: Size) -> List<Sign> {
   claim @sum_up(result, 0) == number
+  claim every sign in result { @has_sign(sign) }
 
   shortfall = (-number).floor_mod(@first_base)
   debts = if shortfall <= @reach { shortfall } else { 0 }
@@ -102,6 +117,7 @@ fn Grammar.spell_with_debts(self, number: Size) -> List<Sign> {
 
 fn Grammar.in_own_signs(self, number: Size) -> List<Sign> {
   claim @sum_up(result, 0) == number
+  claim every sign in result { sign is :one | :second | :third | :fourth }
 
   var signs = List<Sign>(), left = number
   for sign in [Sign.fourth, Sign.third, Sign.second] {
@@ -114,6 +130,9 @@ fn Grammar.in_own_signs(self, number: Size) -> List<Sign> {
 
 fn Grammar.between_beads(self, number: Size, place: Int) -> List<Sign> {
   claim @sum_up(result, place) == number
+  claim every sign in result {
+    sign == :bead or (sign is :one | :bundle and @has_sign(sign))
+  }
 
   base = @base(place)
   var signs = List<Sign>(), digit = number % base
@@ -138,6 +157,7 @@ fn Grammar.put_before(
 ) -> List<Sign> {
   require sign != :bead and sign != :dozen
   claim @sum_up(result, place) == count * @worth(sign) + @sum_up(rest, place)
+  claim every found in result { rest.has(found) or (found == sign and count > 0) }
 
   if count == 0 { rest } else { [sign] + @put_before(rest, sign, count - 1, place) }
 }

@@ -31,6 +31,8 @@ pub fn Island.grammar(self) -> Grammar {
 }
 
 pub fn Island.language(self) -> Language {
+  claim result.grammar == @grammar()
+
   var language = Language(@grammar()), rng = random.new(@number)
 
   // A bead is always a bead, and the other signs draw lots for their knots.

@@ -1,6 +1,7 @@
 // A lesson is a handful of piles whose cords give a whole grammar away. That there always is one is
 // what makes the game fair, and it's also where the keeper's hints come from.
 import ./evidence
+import ./fairness { skips_a_place }
 import ./grammar { Grammar, Quantity, Sign, largest }
 import ./language { Language }
 
@@ -36,6 +37,8 @@ pub fn shows(grammar: Grammar, quantity: Quantity, feature: Feature) -> Bool {
 }
 
 fn has_empty_place(signs: [Sign]) -> Bool {
+  claim result == skips_a_place(signs)
+
   counted = signs.filter(sign => sign != :debt and sign != :dozen)
   for i, sign in counted {
     if sign == :bead and (i == 0 or i == counted.size - 1 or counted[i + 1] == :bead) {

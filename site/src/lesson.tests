@@ -1,5 +1,6 @@
 import ./catalog
 import ./island { Island }
+import ./odometer { reckon, spell_slowly }
 
 const fives = Grammar { first_base: 5, second_base: 5 }
 
@@ -17,6 +18,36 @@ test "a cord shows the features that it's tied with" {
   expect features(beaded, 18) == [:second_place, :bundle]
   expect features(beaded, 15) == [:second_place, :empty_place, :bundle, :order]
   expect features(beaded, 26) == [:single_unit, :second_place, :third_place, :empty_place]
+}
+
+// This goes by a number's digits, where `shows` goes by its signs.
+fn needs(grammar: Grammar, quantity: Quantity) -> List<Feature> {
+  reckoning = reckon(grammar, quantity)
+  digits = reckoning.digits
+  signs = spell_slowly(grammar, quantity)
+  has_beads = grammar.places != :own_signs
+  bundle = if grammar.places is :beads_and_bundles(size) { size } else { 1000 }
+  Feature.all.filter(feature => match feature {
+    :single_unit if has_beads => digits.any(digit => digit % bundle > 0)
+    :single_unit => digits.size > 0 and digits[0] > 0
+    :second_place => digits.size > 1 and (has_beads or digits[1] > 0)
+    :third_place => digits.size > 2 and (has_beads or digits[2] > 0)
+    :fourth_place => digits.size > 3
+    :empty_place => has_beads and digits.has(0)
+    :bundle => digits.any(digit => digit >= bundle)
+    :debt => reckoning.debts > 0
+    :dozen => reckoning.has_dozen
+    :order => signs.reversed() != signs
+  })
+}
+
+test "every cord of every grammar shows just the features that its digits need" {
+  set_time_limit(2m)
+  for grammar in catalog.grammars {
+    for quantity in 1..=150 {
+      expect features(grammar, quantity) == needs(grammar, quantity)
+    }
+  }
 }
 
 test "a lesson begins with the smallest example of each feature" {

@@ -1,5 +1,6 @@
 // The final test: three harvests to read from an old cord, and their total to tie.
 import random { Rng }
+import ./fairness { is_familiar, leaves_no_surprise }
 import ./grammar { Grammar, Quantity, largest }
 import ./lesson { Feature, is_shown_by, lesson_for, most_offerings, shows }
 
@@ -36,6 +37,8 @@ pub fn set_trial(grammar: Grammar, asked: [Quantity], seed: Int) -> Trial {
     }
   }
 
+  claim every number in result.numbers() { is_familiar(grammar, lesson_for(grammar), number) }
+
   taken = asked + lesson_for(grammar)
   var best = plain_trial(taken), best_interest = -1, rng = random.new(seed)
   for _ in 0..400 {
@@ -46,6 +49,10 @@ pub fn set_trial(grammar: Grammar, asked: [Quantity], seed: Int) -> Trial {
       best = drawn
       best_interest = drawn.interest(grammar)
     }
+  }
+
+  prove every number in best.numbers() { is_familiar(grammar, lesson_for(grammar), number) } by {
+    leaves_no_surprise(grammar, number)
   }
 
   best
