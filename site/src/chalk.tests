@@ -1,5 +1,5 @@
 import test_tabs { BrowserTab, css }
-import ./helpers { enter_storehouse, land_on, offer, read_as, tie, vamoni }
+import ./helpers { enter_storehouse, land_on, numbers_in, offer, read_as, tie, vamoni }
 
 with test_tabs
 
@@ -12,11 +12,6 @@ fn chalked(tab: BrowserTab, selector: Str) -> Text {
   })
 
   labels.join(" ")
-}
-
-fn numbers_in(text: Str) -> List<Int> {
-  spaced = text.bytes.map(byte => if byte.is_digit() { byte } else { u8(' ') })
-  spaced.utf8_lossy().words().list().filter_map(word => word.to_int())
 }
 
 // All that can be seen, or that a screen reader is told.

@@ -1,5 +1,6 @@
 import json
 import test_tabs { BrowserTab, css, open_blank_tab, wait }
+import ./catalog { Level }
 import ./game { Game }
 import ./island { Island }
 import ./journal { Journal, storage_key }
@@ -11,6 +12,19 @@ pub const vamoni = Island { level: :fiendish, number: 290 }
 // Here beads part the places 1, 10 and 60, with the smallest at the top. A bow is one and a seed
 // five. Up to two rings take one away each, and a clover sets the first dozen aside.
 pub const rukahi = Island { level: :fiendish, number: 135 }
+
+// An island for each grammar in the catalog.
+pub fn one_island_of_each_kind() -> List<Island> {
+  Level.all.flat_map(level => {
+    kinds = catalog.grammars.count(grammar => catalog.level_of(grammar) == level)
+    List.filled_by(kinds, i => Island { level, number: i + 1 })
+  })
+}
+
+pub fn numbers_in(text: Str) -> List<Int> {
+  spaced = text.bytes.map(byte => if byte.is_digit() { byte } else { u8(' ') })
+  spaced.utf8_lossy().words().list().filter_map(word => word.to_int())
+}
 
 pub fn land_on(island: Island) -> BrowserTab {
   tab = open_blank_tab()

@@ -4,6 +4,8 @@ import ./language { Knot, Language }
 
 // What each knot of a quantity's cord contributes, from the top down.
 pub fn gloss(grammar: Grammar, quantity: Quantity) -> List<Text> {
+  claim result.size == grammar.spell(quantity).size
+
   var signs = grammar.spell(quantity)
   if grammar.is_largest_first { signs.reverse() }
 
