@@ -22,6 +22,8 @@ fn narrow(grammars: [Grammar], language: Language, piles: [Quantity]) -> List<Gr
 
 // Whether there's a way to give the grammar's signs a knot each that would make these cords.
 fn explains(grammar: Grammar, piles: [Quantity], cords: [List<Knot>]) -> Bool {
+  require cords.size == piles.size
+
   var pairs: List<(Sign, Knot)> = [(:bead, :bead)]
   for i, pile in piles {
     signs = grammar.spell(pile)

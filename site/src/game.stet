@@ -28,12 +28,39 @@ pub type Game {
     every j, b in @asked { i == j or a != b }
   }
   claim @attempts.size <= most_attempts
+  claim every method { @follows(old self) }
 
 pub Game is Json
 
-pub fn Game.new(island: Island) -> Game { Game { island } }
+pub fn Game.new(island: Island) -> Game {
+  claim result.island == island and result.asked.is_empty() and result.attempts.is_empty()
+  claim result.stage() == :offering
+
+  Game { island }
+}
+
+// Whether a game could have come from an earlier one without taking anything back.
+pub spec fn Game.follows(self, earlier: Game) -> Bool {
+  is_nothing_given_back =
+    @asked.starts_with(earlier.asked) and @attempts.starts_with(earlier.attempts)
+  is_trial_fixed = if earlier.has_seen_trial {
+    @has_seen_trial and @asked == earlier.asked and @trial() == earlier.trial()
+  }
+
+  is_ending_final = if earlier.stage() is :won | :lost { identical(self, earlier) }
+  @island == earlier.island and is_nothing_given_back and is_trial_fixed and is_ending_final
+}
 
 pub fn Game.stage(self) -> Stage {
+  spec is_solved = any answer in @attempts { answer.solves(@island.language(), @trial()) }
+  claim (result == :offering) == not @has_seen_trial
+  claim (result == :won) == (@has_seen_trial and is_solved)
+  claim (result == :lost) == (@has_seen_trial and not is_solved and @attempts.size == 2)
+
+  // This covers all that a stage is worked out from: the cords, the lesson and the trial.
+  claim never panics except ["deep recursion"]
+  claim terminates
+
   if not @has_seen_trial { return :offering }
   if @attempts.any(answer => answer.is_right(@island.language(), @trial())) { return :won }
   if @attempts.size == most_attempts { :lost } else { :storehouse }
@@ -50,7 +77,11 @@ pub fn Game.offer(edit self, pile: Quantity) -> Offer {
   :accepted
 }
 
-pub fn Game.enter_storehouse(edit self) { @has_seen_trial = true }
+pub fn Game.enter_storehouse(edit self) {
+  claim identical(self, Game { ..old self, has_seen_trial: true })
+
+  @has_seen_trial = true
+}
 
 pub fn Game.trial(self) -> Trial {
   claim every number in result.numbers() { not @asked.has(number) }
@@ -68,19 +99,33 @@ pub fn Game.trial(self) -> Trial {
 // Handing in the same answer again, as by a double click, doesn't use up an attempt.
 pub fn Game.hand_in(edit self, answer: Answer) {
   claim identical(self, Game { ..old self, attempts: @attempts })
+  spec is_taken = old @stage() == :storehouse and not old @attempts.has(answer)
+  claim @attempts == if is_taken { old @attempts + [answer] } else { old @attempts }
 
-  if @stage() == :storehouse and not @attempts.has(answer) { @attempts.push(answer) }
+  // A right answer is never turned away, and a wrong one never wins.
+  claim if old @stage() == :storehouse and @stage() returns stage {
+    (stage == :won) == answer.solves(@island.language(), old @trial())
+  }
+
+  if @stage() == :storehouse and not @attempts.has(answer) {
+    @attempts.push(answer)
+    prove @attempts[@attempts.size - 1] == answer
+  }
 }
 
 pub fn Answer.reads_rightly(self, trial: Trial, crop: Crop) -> Bool {
   @readings.get(Int(crop)) == trial.harvest(crop)
 }
 
-fn Answer.is_right(self, language: Language, trial: Trial) -> Bool {
-  spec are_readings_right = @readings.get(0) == trial.barley
+pub spec fn Answer.solves(self, language: Language, trial: Trial) -> Bool {
+  @readings.get(0) == trial.barley
     and @readings.get(1) == trial.millet
     and @readings.get(2) == trial.rice
-  claim result == (are_readings_right and @total == language.tie(trial.total))
+    and @total == language.tie(trial.total)
+}
+
+fn Answer.is_right(self, language: Language, trial: Trial) -> Bool {
+  claim result == @solves(language, trial)
 
   proof has_exactly_one_cord(language, trial.total, @total)
   Crop.all.all(crop => @reads_rightly(trial, crop)) and language.read(@total) == trial.total

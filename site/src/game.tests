@@ -1,3 +1,5 @@
+import ./language { Knot }
+
 const somewhere = Island { level: :tangled, number: 7 }
 
 fn in_storehouse(island: Island) -> Game {
@@ -56,6 +58,13 @@ test "one slip leaves a second chance, which a repeat doesn't use" {
   if not is_mended { second.total.push(:seed) }
   game.hand_in(second)
   expect game.stage() == if is_mended { :won } else { :lost }
+}
+
+test "after two slips, the right answer comes too late" {
+  var game = in_storehouse(somewhere)
+  for knot in [Knot.seed, Knot.bow] { game.hand_in(Answer { ..right_answer(game), total: [knot] }) }
+  game.hand_in(right_answer(game))
+  expect game.stage() == :lost and game.attempts.size == 2
 }
 
 test "a saved game that breaks the rules isn't read" {

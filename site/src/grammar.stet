@@ -129,10 +129,13 @@ fn Grammar.in_own_signs(self, number: Size) -> List<Sign> {
 }
 
 fn Grammar.between_beads(self, number: Size, place: Int) -> List<Sign> {
+  require place <= Int.max_value() - number
   claim @sum_up(result, place) == number
   claim every sign in result {
     sign == :bead or (sign is :one | :bundle and @has_sign(sign))
   }
+
+  decreases number
 
   base = @base(place)
   var signs = List<Sign>(), digit = number % base

@@ -10,8 +10,17 @@ pub table Crop | title: Str {
   rice         | "Rice"
 }
 
-pub data Trial { barley: Quantity, millet: Quantity, rice: Quantity, total: Quantity }
-  where total == barley + millet + rice
+pub type Trial {
+  pub readonly barley: Quantity,
+  pub readonly millet: Quantity,
+  pub readonly rice: Quantity,
+  pub readonly total: Quantity,
+}
+  claim @total == @barley + @millet + @rice
+
+  // No answer can be copied from another.
+  claim @barley != @millet and @millet != @rice and @rice != @barley
+  claim @total != @barley and @total != @millet and @total != @rice
 
 pub fn Trial.harvest(self, crop: Crop) -> Quantity {
   match crop {
@@ -21,7 +30,12 @@ pub fn Trial.harvest(self, crop: Crop) -> Quantity {
   }
 }
 
-pub fn Trial.numbers(self) -> List<Quantity> { [@barley, @millet, @rice, @total] }
+pub fn Trial.numbers(self) -> List<Quantity> {
+  // The claims about a trial's numbers would say too little if this left one out.
+  claim result.has(@total) and every crop: Crop { result.has(@harvest(crop)) }
+
+  [@barley, @millet, @rice, @total]
+}
 
 pub fn set_trial(grammar: Grammar, asked: [Quantity], seed: Int) -> Trial {
   require asked.size <= most_offerings
