@@ -1,7 +1,6 @@
 import json
 import test_tabs { BrowserTab, css, open_blank_tab, wait }
 import ./catalog { Level }
-import ./game { Game }
 import ./island { Island }
 import ./journal { Journal, storage_key }
 
@@ -28,7 +27,7 @@ pub fn numbers_in(text: Str) -> List<Int> {
 
 pub fn land_on(island: Island) -> BrowserTab {
   tab = open_blank_tab()
-  tab.store(:local, storage_key, json.encode(Journal { game: Game(island) }))
+  tab.store(:local, storage_key, json.encode(Journal(island)))
   tab.visit("/")
   tab
 }

@@ -1,27 +1,57 @@
 // All that the browser keeps between visits.
 import json { Json }
 import ./draft { Draft }
-import ./game { Game }
+import ./game { Game, Offer }
+import ./grammar { Quantity }
 import ./island { Island }
 import ./language { Knot }
 
 pub const storage_key = "harvest-cords"
 
-pub data Journal {
-  game: Game,
-  notes: Notes = Notes {},
-  draft: Draft = Draft {},
-  deciphered: List<Island> = [],
+pub type Journal {
+  pub readonly game: Game,
+  pub notes: Notes = Notes {},
+  pub draft: Draft = Draft {},
+  pub readonly deciphered: List<Island> = [],
 }
+  // Only leaving the island starts a game afresh.
+  claim every method { @game.island != old @game.island or @game.follows(old @game) }
+  claim every method except [hand_in] { @deciphered == old @deciphered }
 
 pub Journal is Json
 
+pub fn Journal.new(island: Island) -> Journal { Journal { game: Game(island) } }
+
+pub fn Journal.offer(edit self, pile: Quantity) -> Offer { @game.offer(pile) }
+
+pub fn Journal.enter_storehouse(edit self) { @game.enter_storehouse() }
+
 pub fn Journal.hand_in(edit self) {
+  // What's marked is what the player wrote down.
+  claim if old @draft.answer() is some(answer) and old @game.stage() == :storehouse {
+    @game.attempts.has(answer)
+  }
+
+  claim every answer in @game.attempts {
+    old @game.attempts.has(answer) or old @draft.answer() == answer
+  }
+
+  // An island counts as deciphered just when it's won, and only once.
+  claim if @game.stage() == :won and not old @deciphered.has(@game.island) {
+    @deciphered == old @deciphered + [@game.island]
+  } else {
+    @deciphered == old @deciphered
+  }
+
   if @draft.answer() is some(answer) { @game.hand_in(answer) }
   if @game.stage() == :won and not @deciphered.has(@game.island) { @deciphered.push(@game.island) }
 }
 
 pub fn Journal.sail_to(edit self, island: Island) {
+  claim @game.island == island
+
+  // Another tab may have got there first, and begun to play.
+  if island == @game.island { return }
   self = Journal { game: Game(island), deciphered: @deciphered }
 }
 

@@ -3,7 +3,7 @@ import storage
 import extra/sortable
 import ./chalk { chalk }
 import ./evidence
-import ./game { Game, Offer }
+import ./game { Offer }
 import ./grammar { Quantity }
 import ./island { Island, last_number }
 import ./journal { Journal, storage_key }
@@ -12,7 +12,7 @@ import ./trial { Crop }
 
 var first_island = Island { level: :gentle, number: 1 + Random.below(last_number) }
 
-live saved = storage.slot(storage_key, Journal { game: Game(@first_island) })
+live saved = storage.slot(storage_key, Journal(@first_island))
 
 pub live visit = @saved.value.game
 pub live notes = @saved.value.notes
@@ -27,7 +27,7 @@ pub live suspects_left = evidence.suspects(@language, @visit.asked).size
 
 pub fn labels(quantity: Quantity) -> List<Text> { chalk(@stage, @language, @notes, quantity) }
 
-pub fn offer(pile: Quantity) -> Offer { @saved.change(it => it.game.offer(pile)) }
+pub fn offer(pile: Quantity) -> Offer { @saved.change(it => it.offer(pile)) }
 
 pub fn guess(knot: Knot, meaning: Str) {
   @saved.change(it => it.notes.guesses[knot.name] = meaning)
@@ -35,7 +35,7 @@ pub fn guess(knot: Knot, meaning: Str) {
 
 pub fn jot(jottings: Str) { @saved.change(it => it.notes.jottings = jottings) }
 
-pub fn enter_storehouse() { @saved.change(it => it.game.enter_storehouse()) }
+pub fn enter_storehouse() { @saved.change(it => it.enter_storehouse()) }
 
 pub fn read_as(crop: Crop, typed: Str) { @saved.change(it => it.draft.readings[crop.name] = typed) }
 

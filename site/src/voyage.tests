@@ -75,3 +75,21 @@ test "a question about one island isn't answered for the next" {
   if tab.is_visible("I’m ready") { tab.click("I’m ready") }
   expect tab.has_text(css("hgroup"), "One twist") and tab.is_visible("10 offerings left")
 }
+
+test "a link that's answered late doesn't give back a try that another tab has used" {
+  slow = land_on(rukahi)
+  offer(slow, [47])
+  slow.visit("/?island=fiendish-290")
+
+  quick = open_tab("/?island=fiendish-290")
+  quick.click("Sail")
+  enter_storehouse(quick)
+  read_as(quick, 1, 2, 3)
+  tie(quick, "bow")
+  quick.click("Show the keeper")
+
+  slow.click("Sail")
+  quick.reload()
+  expect slow.has_text(css("main"), "Try once more.")
+  expect quick.has_text(css("main"), "Try once more.")
+}
