@@ -71,3 +71,27 @@ test "two wrong answers end the game, and a reload doesn't give a try back" {
   tab.click("Sail on")
   expect tab.count(css(".levels button")) == 3 and tab.count(css(".levels small")) == 0
 }
+
+test "the marks are for the last try, and any one that's missed loses the game" {
+  (barley, millet, rice, last_knots, marks) = each(
+    (28, 48, 69, "seed bow", "not 28, ✓ right, ✓ right, ✓ right"),
+    (29, 4, 69, "seed bow", "✓ right, not 4, ✓ right, ✓ right"),
+    (29, 48, 96, "seed bow", "✓ right, ✓ right, not 96, ✓ right"),
+    (29, 48, 69, "seed", "✓ right, ✓ right, ✓ right, not 145"),
+    (29, 48, 69, "bow seed", "✓ right, ✓ right, ✓ right, mistied"),
+    (29, 48, 69, "seed bow", "✓ right, ✓ right, ✓ right, ✓ right"),
+  )
+  tab = land_on(vamoni)
+  enter_storehouse(tab)
+  read_as(tab, 1, 2, 3)
+  tie(tab, "diamond ring ring")
+  tab.click("Show the keeper")
+  read_as(tab, barley, millet, rice)
+  tie(tab, last_knots)
+  tab.click("Show the keeper")
+
+  has_won = tab.count(css(".mark", text: "✓ right")) == 4
+  expect tab.texts(css(".mark")).join(", ") == marks
+  expect tab.texts(css("#outcome"))
+    == [if has_won { "The record is whole again" } else { "The cords kept their secret" }]
+}

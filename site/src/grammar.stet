@@ -8,7 +8,11 @@ pub type Quantity = Int where 1 <= it <= largest, "Give a whole number from 1 to
 pub type Base = Int where 2 <= it <= 20
 pub type Reach = Int where 0 <= it <= 3
 
-pub fn quantities() -> List<Quantity> { List.filled_by(largest, i => Quantity(i + 1)) }
+pub fn quantities() -> List<Quantity> {
+  claim result.size == largest and every quantity: Quantity { result[quantity - 1] == quantity }
+
+  List.filled_by(largest, i => Quantity(i + 1))
+}
 
 // The first four are a single unit of each place.
 pub type Sign = one | second | third | fourth | bundle | debt | dozen | bead

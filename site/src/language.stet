@@ -26,7 +26,20 @@ pub fn Language.tie(self, quantity: Quantity) -> Cord {
 
 // These are always in the same order, which says nothing about what they mean.
 pub fn Language.knots_in_use(self) -> List<Knot> {
+  // Whatever the total is, the player is given the knots to tie it with.
+  claim every quantity: Quantity {
+    every knot in @tie(quantity) { result.has(knot) }
+  }
+
+  claim every i in 1..result.size { Int(result[i - 1]) < Int(result[i]) }
+
   tied = quantities().flat_map(quantity => @tie(quantity))
+  prove every quantity: Quantity {
+    every knot in @tie(quantity) { tied.has(knot) }
+  } by {
+    prove quantities()[quantity - 1] == quantity
+  }
+
   Knot.all.filter(knot => tied.has(knot))
 }
 
