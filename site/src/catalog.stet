@@ -71,3 +71,7 @@ pub fn level_of(grammar: Grammar) -> Level {
     else => :fiendish
   }
 }
+
+pub fn grammars_at(level: Level) -> List<Grammar> {
+  grammars.filter(grammar => level_of(grammar) == level)
+}

@@ -15,8 +15,7 @@ pub const rukahi = Island { level: :fiendish, number: 135 }
 // An island for each grammar in the catalog.
 pub fn one_island_of_each_kind() -> List<Island> {
   Level.all.flat_map(level => {
-    kinds = catalog.grammars.count(grammar => catalog.level_of(grammar) == level)
-    List.filled_by(kinds, i => Island { level, number: i + 1 })
+    List.filled_by(catalog.grammars_at(level).size, i => Island { level, number: i + 1 })
   })
 }
 

@@ -24,7 +24,7 @@ pub fn Island.name(self) -> Text {
 
 // Islands go through their level's grammars in a shuffled order, so sailing on meets a new one.
 pub fn Island.grammar(self) -> Grammar {
-  var choices = catalog.grammars.filter(grammar => catalog.level_of(grammar) == @level)
+  var choices = catalog.grammars_at(@level)
   var rng = random.new(0)
   rng.shuffle(edit choices)
   choices[@number % choices.size]
@@ -43,5 +43,8 @@ pub fn Island.language(self) -> Language {
 }
 
 pub fn Island.next(self, level: Level) -> Island {
-  Island { level, number: @number % last_number + 1 }
+  if @number < last_number { return Island { level, number: @number + 1 } }
+
+  // The numbers start over at the island whose grammar is due next, so that none comes round early.
+  Island { level, number: last_number % catalog.grammars_at(level).size + 1 }
 }
