@@ -1,4 +1,5 @@
 import ./island { Island }
+import ./odometer { spell_slowly }
 
 const fives = Grammar { first_base: 5, second_base: 5, reach: 1 }
 
@@ -25,4 +26,49 @@ test "a knot has to keep its meaning from one cord to the next" {
 
 test "the true grammar is never ruled out" (island: Island, piles: List<Quantity>) {
   expect suspects(island.language(), piles).has(island.grammar())
+}
+
+// What someone sees who can't read: a number for each kind of knot, in the order that they turn up.
+// Anyone can tell a bead, so that's always 0.
+fn pattern(grammar: Grammar, piles: [Quantity]) -> List<List<Int>> {
+  var met: List<Sign> = [:bead], cords = List<List<Int>>()
+  for pile in piles {
+    signs = spell_slowly(grammar, pile)
+    for sign in signs {
+      if not met.has(sign) { met.push(sign) }
+    }
+
+    cords.push(signs.map(sign => met.find(sign) else panic("it has just been met")))
+  }
+
+  cords
+}
+
+fn lookalikes(grammars: [Grammar], keepers: Grammar, piles: [Quantity]) -> List<Grammar> {
+  seen = pattern(keepers, piles)
+  grammars.filter(grammar => pattern(grammar, piles) == seen)
+}
+
+// More piles than this would seldom leave a second suspect.
+type FewPiles = List<Quantity> where it.size <= 4
+
+test "the suspects are just the grammars whose cords would look alike" (
+  island: Island,
+  piles: FewPiles,
+) {
+  expect suspects(island.language(), piles) == lookalikes(catalog.grammars, island.grammar(), piles)
+}
+
+test "no pile rules out more suspects than the most revealing one" (
+  island: Island,
+  piles: FewPiles,
+) {
+  set_time_limit(2m)
+  left = lookalikes(catalog.grammars, island.grammar(), piles + [7])
+  best = most_revealing(island.language(), piles + [7])
+  expect (best is none) == (left.size == 1)
+  if best is some(pile) {
+    sizes = quantities().map(next => lookalikes(left, island.grammar(), piles + [7, next]).size)
+    expect sizes[pile - 1] == sizes.min() and sizes[pile - 1] < left.size
+  }
 }

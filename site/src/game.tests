@@ -1,3 +1,6 @@
+import codec
+import sha256
+import ./helpers { one_island_of_each_kind }
 import ./language { Knot }
 
 const somewhere = Island { level: :tangled, number: 7 }
@@ -74,4 +77,21 @@ test "a saved game that breaks the rules isn't read" {
   saved = json.encode(game)
   expect json.try_decode<Game>(saved) == game
   expect json.try_decode<Game>(saved.replace("44", each("33", "151"))) is none
+}
+
+// A save or a link names only an island, and a save's ending is worked out afresh from its answers.
+// So if this changes, a game that was won may come back lost, and a link may lead somewhere else.
+test "every kind of island has the cords and the trial that it always had" {
+  set_time_limit(2m)
+  var puzzles = ""
+  for island in one_island_of_each_kind() {
+    (language, numbers) = (island.language(), Game(island).trial().numbers())
+    puzzles.add("{island.name()} {numbers.map(number => "{number}").join(" ")}\n")
+    for quantity in 1..=150 {
+      puzzles.add("{language.tie(quantity).map(knot => knot.name).join(" ")}\n")
+    }
+  }
+
+  expect codec.hex(sha256.sha256(puzzles))
+    == "05bcb48712fe6b004d270cb13c3b154ce6bcbaad8fbed977104e943ffc8f0f27"
 }

@@ -15,6 +15,7 @@ test "a trial has four different numbers, and uses each of its grammar's twists"
   for seed, grammar in catalog.grammars {
     numbers = set_trial(grammar, [1, 2, 3, 4, 5, 10, 12, 24, 50, 100], seed).numbers()
     expect Set.of(numbers).size == 4
+    expect grammar.first_base == grammar.second_base or is_shown_by(grammar, numbers, :third_place)
     expect is_shown_by(grammar, numbers, :debt) == (grammar.reach > 0)
     expect is_shown_by(grammar, numbers, :dozen) == (grammar.dozens != :ordinary)
     expect is_shown_by(grammar, numbers, :bundle) == (grammar.places is :beads_and_bundles(_))
