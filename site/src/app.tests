@@ -1,8 +1,9 @@
+import json
 import test_tabs { css, open_tab, wait }
 import ./helpers {
   enter_storehouse, knots_in, land_on, offer, read_as, rukahi, speech, tie, vamoni,
 }
-import ./journal { storage_key }
+import ./journal { Journal, storage_key }
 
 with test_tabs
 
@@ -38,6 +39,15 @@ test "another island ties the same pile in its own way" {
   expect knots_in(tab, ".pegs li:nth-child(1)") == "clover seed bead seed bead bow"
 }
 
+test "the longest cord is drawn whole, with all of its knots on the twine" {
+  tab = open_tab("/?island=gentle-10")
+  offer(tab, [109])
+  knots = "seed {"ring ".repeat(6)}bead {"ring ".repeat(6)}bead ring"
+  expect knots_in(tab, ".pegs") == knots and knots_in(tab, ".in-hand") == knots
+  expect tab.attribute(css(".cord > g:nth-of-type(16)"), "transform") == "translate(0 466)"
+  expect tab.attribute(css(".cord > .strand"), "d") == "M0 -4V512"
+}
+
 test "a pile that's offered twice costs one offering" {
   tab = land_on(vamoni)
   offer(tab, [8, 8])
@@ -62,6 +72,21 @@ test "there's no eleventh offering, even from two tabs that take turns" {
 
   expect first.is_disabled("Offer the pile") and second.is_disabled("Offer the pile")
   expect first.count(css(".pegs .tag")) == 10 and first.is_visible("0 offerings left")
+}
+
+test "a tab that hasn't heard that the offerings are over ties nothing more" {
+  var journal = Journal(vamoni)
+  if each(true, false) {
+    journal.enter_storehouse()
+  } else {
+    for pile in 1..=10 { _ = journal.offer(pile) }
+  }
+
+  tab = land_on(vamoni)
+  tab.store(:local, storage_key, json.encode(journal), is_heard: false)
+  offer(tab, [146])
+  expect knots_in(tab, ".in-hand") == "" and not tab.texts(css(".tag")).has("146")
+  expect json.try_decode<Journal>(tab.stored(:local, storage_key) else "") == journal
 }
 
 test "hints lead to a single way of counting, and cost nothing until they're offered" {

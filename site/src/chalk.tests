@@ -26,6 +26,7 @@ test "nothing gives the answers away while there's a try left" {
   for _ in 0..2 {
     expect tab.count(css(".cord text")) == 0 and tab.count(css(".secrets")) == 0
     expect not numbers_in(all_that_shows(tab)).any(number => number is 29 | 48 | 69 | 146)
+    expect tab.count(css("input[placeholder='?']")) == 9  // There are three harvests and six knots.
     read_as(tab, 1, 2, 3)
     tie(tab, "bow")
     tab.click("Show the keeper")

@@ -1,5 +1,7 @@
 import test_tabs { css }
-import ./helpers { enter_storehouse, knots_in, land_on, offer, read_as, rukahi, tie, vamoni }
+import ./helpers {
+  enter_storehouse, knots_in, land_on, offer, read_as, rukahi, speech, tie, vamoni,
+}
 
 with test_tabs
 
@@ -58,6 +60,8 @@ test "two wrong answers end the game, and a reload doesn't give a try back" {
   }
 
   expect tab.is_visible("The cords kept their secret")
+  expect speech(tab)
+    == "You misread the millet. Your total is not a cord that I would ever tie. Sit, and I will show you."
   expect tab.texts(css(".mark")) == ["✓ right", "not 27", "✓ right", "mistied"]
   expect knots_in(tab, ".old-record > :nth-child(4)") == "clover ring bead seed bead bow"
   expect tab.texts(css(".secrets li")) == [
@@ -92,6 +96,7 @@ test "the marks are for the last try, and any one that's missed loses the game" 
 
   has_won = tab.count(css(".mark", text: "✓ right")) == 4
   expect tab.texts(css(".mark")).join(", ") == marks
+  expect has_won or not speech(tab).contains("You misread all three")
   expect tab.texts(css("#outcome"))
     == [if has_won { "The record is whole again" } else { "The cords kept their secret" }]
 }

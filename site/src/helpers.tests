@@ -51,6 +51,13 @@ pub fn knots_in(tab: BrowserTab, selector: Str) -> Text {
   names.join(" ")
 }
 
+// The knot that's really drawn in each item of a list.
+pub fn knots_listed(tab: BrowserTab, selector: Str) -> List<Text> {
+  List.filled_by(tab.count(css("{selector} li")), i => {
+    tab.attribute(css("{selector} li:nth-child({i + 1}) [data-knot]"), "data-knot") else "none"
+  })
+}
+
 pub fn speech(tab: BrowserTab) -> Text { tab.texts(css(".speech")).join(" ") }
 
 pub fn enter_storehouse(tab: BrowserTab) {

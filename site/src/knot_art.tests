@@ -1,5 +1,5 @@
 import test_tabs { BrowserTab, css, wait }
-import ./helpers { enter_storehouse, land_on, rukahi, vamoni }
+import ./helpers { enter_storehouse, knots_listed, land_on, read_as, rukahi, tie, vamoni }
 
 fn channels(color: Str) -> List<Int> {
   [1, 3, 5].map(at => color[at..at + 2].parse_digits(16) else panic("a dye is written in hex"))
@@ -31,6 +31,20 @@ test "each knot is drawn with its own strands and dye" with test_tabs {
   }
 
   expect tab.count(css("{art} .bead[fill='{dye(knot)}']")) == if knot == :bead { 1 } else { 0 }
+}
+
+test "the notebook and the explanation show each knot beside its own name" with test_tabs {
+  tab = basket_with(each(Knot.tassel, Knot.bead))
+  names = tab.texts(css(".notebook label small"))
+  expect names.size >= 5 and knots_listed(tab, ".notebook") == names
+  read_as(tab, 1, 2, 3)
+  for _ in 0..2 {
+    tie(tab, "bow")
+    tab.click("Show the keeper")
+  }
+
+  expect knots_listed(tab, ".secrets") == tab.texts(css(".secrets li b"))
+  expect knots_listed(tab, ".secrets").sorted() == names.sorted()
 }
 
 // Two paths may be written differently and still draw the same thing, so this measures them.

@@ -1,5 +1,5 @@
-import test_tabs { BrowserTab, css, wait }
-import ./helpers { enter_storehouse, knots_in, land_on, offer, read_as, tie, vamoni }
+import test_tabs { BrowserTab, css, open_tab, wait }
+import ./helpers { enter_storehouse, knots_in, knots_listed, land_on, offer, read_as, tie, vamoni }
 
 with test_tabs
 
@@ -10,13 +10,7 @@ fn in_storehouse() -> BrowserTab {
   tab
 }
 
-fn total(tab: BrowserTab) -> Text {
-  names = List.filled_by(tab.count(css(".total li")), i => {
-    tab.attribute(css(".total li:nth-child({i + 1}) [data-knot]"), "data-knot") else "none"
-  })
-
-  names.join(" ")
-}
+fn total(tab: BrowserTab) -> Text { knots_listed(tab, ".total").join(" ") }
 
 test "the old record has a cord for each harvest" {
   tab = in_storehouse()
@@ -122,4 +116,16 @@ test "every knot that she uses is laid out, under the player's guess if there is
   tab = in_storehouse()
   tab.type("Meaning of the diamond", "100")
   expect tab.texts(css(".basket small")) == ["seed", "barrel", "ring", "bow", "100", "tassel"]
+}
+
+test "two tabs share the two tries" {
+  first = in_storehouse()
+  second = open_tab("/")
+  read_as(first, 29, 48, 69)
+  for tab in [first, second] {
+    tie(tab, "bow")
+    tab.click("Show the keeper")
+  }
+
+  for tab in [first, second] { expect tab.is_visible("The cords kept their secret") }
 }

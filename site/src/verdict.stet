@@ -7,6 +7,20 @@ pub fn find_fault(language: Language, trial: Trial, answer: Answer) -> Text {
   "{about_readings(trial, answer)} {about_total(language, trial, answer.total)}"
 }
 
+// Her words depend on which answers were right, and on whether the total has the right knots. They
+// say nothing else about what the answers are.
+pub proof fn tells_only_the_marks(language: Language, trial: Trial, other: Trial, answer: Answer) {
+  require every crop: Crop {
+    answer.reads_rightly(trial, crop) == answer.reads_rightly(other, crop)
+  }
+
+  require (language.read(answer.total) == trial.total)
+    == (language.read(answer.total) == other.total)
+  require has_right_knots(language, trial, answer.total)
+    == has_right_knots(language, other, answer.total)
+  claim find_fault(language, trial, answer) == find_fault(language, other, answer)
+}
+
 fn about_readings(trial: Trial, answer: Answer) -> Text {
   match Crop.all.filter(crop => not answer.reads_rightly(trial, crop)) {
     [] => "You read all three harvests rightly."
@@ -25,10 +39,13 @@ fn about_total(language: Language, trial: Trial, cord: [Knot]) -> Text {
     }
   }
 
-  right_knots = language.tie(trial.total).sorted_by(knot => Int(knot))
-  if cord.sorted_by(knot => Int(knot)) == right_knots {
+  if has_right_knots(language, trial, cord) {
     "Your total has the right knots in the wrong order."
   } else {
     "Your total is not a cord that I would ever tie."
   }
+}
+
+fn has_right_knots(language: Language, trial: Trial, cord: [Knot]) -> Bool {
+  cord.sorted_by(knot => Int(knot)) == language.tie(trial.total).sorted_by(knot => Int(knot))
 }

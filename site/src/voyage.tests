@@ -1,4 +1,4 @@
-import test_tabs { BrowserTab, css, open_tab }
+import test_tabs { BrowserTab, css, open_tab, wait }
 import ./helpers { enter_storehouse, knots_in, land_on, offer, read_as, rukahi, tie, vamoni }
 
 with test_tabs
@@ -18,6 +18,7 @@ test "sailing on warns of an unfinished game, and leaves all of it behind" {
   tab.click("Offer the pile")  // She's still tying this when the boat leaves.
   tab.click("New island")
   sail(tab, "Tangled")
+  wait(7s)  // If she went on tying, the new island would have given a cord for nothing.
   expect tab.has_text(css("hgroup"), "Two twists") and tab.is_visible("10 offerings left")
   expect tab.value("Jottings") == "" and knots_in(tab, ".in-hand") == ""
 }
