@@ -107,10 +107,7 @@ pub fn Game.hand_in(edit self, answer: Answer) {
     (stage == :won) == answer.solves(@island.language(), old @trial())
   }
 
-  if @stage() == :storehouse and not @attempts.has(answer) {
-    @attempts.push(answer)
-    prove @attempts[@attempts.size - 1] == answer
-  }
+  if @stage() == :storehouse and not @attempts.has(answer) { @attempts.push(answer) }
 }
 
 pub fn Answer.reads_rightly(self, trial: Trial, crop: Crop) -> Bool {

@@ -36,8 +36,6 @@ pub fn Language.knots_in_use(self) -> List<Knot> {
   tied = quantities().flat_map(quantity => @tie(quantity))
   prove every quantity: Quantity {
     every knot in @tie(quantity) { tied.has(knot) }
-  } by {
-    prove quantities()[quantity - 1] == quantity
   }
 
   Knot.all.filter(knot => tied.has(knot))
