@@ -79,6 +79,18 @@ test "a saved game that breaks the rules isn't read" {
   expect json.try_decode<Game>(saved.replace("44", each("33", "151"))) is none
 }
 
+test "nor is a saved game with an eleventh pile or a third try" {
+  var game = Game(somewhere)
+  for pile in 1..=10 { _ = game.offer(pile) }
+  game.enter_storehouse()
+  for knot in [Knot.seed, Knot.bow] { game.hand_in(Answer { readings: [1, 2, 3], total: [knot] }) }
+
+  saved = json.encode(game)
+  (list, extra) = each((`"asked":[`, "11,"), (`"attempts":[`, `{"readings":[1,2,3],"total":[]},`))
+  expect json.try_decode<Game>(saved) == game
+  expect json.try_decode<Game>(saved.replace(list, "{list}{extra}")) is none
+}
+
 // A save or a link names only an island, and a save's ending is worked out afresh from its answers.
 // So if this changes, a game that was won may come back lost, and a link may lead somewhere else.
 test "every kind of island has the cords and the trial that it always had" {
