@@ -21,36 +21,60 @@ It's written in Stet, whose pages are experimental. It has only been tried in Ch
 
 ## The rules, and how they're kept
 
-The proofs are about calls that return, so they don't rule out a panic. They say nothing about what's
-drawn.
+The proofs are about the rules' functions. That the page calls them with the right values, and draws
+what they return, is only tested. They cover calls that return. Working out an island's cords, its test
+and the stage of a game is also proved to end without a panic, unless the stack or memory runs out.
+Elsewhere, indexes and sums are checked at run time. So is a save as it's loaded, and one with too many
+piles or tries, or a pile that's repeated or out of range, gives a new game.
 
 **Each number from 1 to 150 has exactly one cord, which reads back as that number.** This is proved for
 every grammar and every assignment of knots. So is that its signs add up to the number, by a separate
-definition of what signs mean, that no two numbers share a cord, and that no cord is bare. What each sign
-is worth, and that a grammar uses the twists that it's described as having, are only tested.
+definition of what each is worth, that no two numbers share a cord, that no cord is bare, and that a
+grammar uses no sign for a twist that it lacks. That it subtracts, bundles and counts dozens just where
+it should is only tested, for every number in all 884 grammars, against a second way of spelling.
+
+**No two knots look alike.** It's proved that no two share a dye, or a strand as it's written, and that a
+cord's knots are spaced out in order. That the dyes are far apart, that the shapes differ in Chromium,
+and that a screen reader's description has the whole cord, are only tested.
 
 **The final test avoids the numbers that were asked.** This is proved of its three harvests and of their
-total. That those four differ from each other is only tested.
+total. So is that the total is their sum, that the four differ, and that they stay the same once seen.
 
 **The final test uses only features that the player could have uncovered.** The brief doesn't say what
 "the quantities allowed" are, and here they're any ten piles in range, whichever ones the player chose.
-It's proved that each grammar has a *lesson* of at most ten piles, none of them in the test, whose
-cords show every feature that the test's cords do. Deciding which features a cord shows is only tested.
-A test also goes through all 884 grammars, and checks that each one's lesson rules out the other 883.
+It's proved that each island has a *lesson* of at most ten piles, none of them in the test. Their cords
+have every kind of knot that the test's do, and as many beads, up to three. If the test has an empty
+place, or a cord with a right way up, so does the lesson. That no cord has a fourth bead, and that each
+lesson rules out the other 883 grammars, as by showing how far subtraction reaches, are only tested,
+for all 884.
 
-**An answer is marked right just when it has the three harvests and the keeper's own cord for the
-total.** This is proved. So is that a game has at most ten offerings and two tries, that a repeated pile
-costs nothing, and that no pile is accepted once the test has been seen. Going from the marks to a win
-or a loss is only tested.
+**The final test doesn't give its answers away.** It's proved that until the game is over, the chalk
+beside each knot is just the player's guess for that knot. It's also proved that what the keeper says of
+a try depends on the answers only through which were right, and whether the total had the right knots.
+That nothing else on the page shows an answer is only tested, on one island.
+
+**A game is won just when a try has the three harvests and the keeper's own cord for the total,** and is
+lost just when two tries haven't. This is proved, and so are these:
+
+- A game has at most ten offerings and two tries. A repeated pile or answer costs nothing, and no pile is
+  accepted once the test has been seen.
+- The answer that's marked is the one that the player put together, and the basket has every knot that a
+  total could need. Reading a number from what's typed is only tested.
+- No method of a game takes back a pile or a try, or changes a win or a loss. Nor does a method of the
+  journal, unless it leaves the island. That the page changes the journal only by those methods isn't
+  proved. Someone who leaves and comes back by a link starts afresh.
+- Handing in an answer counts the island as deciphered just when the game is won, and only once.
 
 These are only tested:
 
-- The next island counts in a different way, and a hundred in a row at one level don't repeat.
+- The closing explanation is enough to tie and label every number, and names no knot or place that isn't
+  used. No cord has more than 16 knots, which is as many as the player may tie. These are tried for every
+  number in every grammar.
+- The next island counts in a different way, and a hundred in a row at one level don't repeat. To keep
+  that true after island 99999, the numbers start over at the one whose grammar is due, and not at 1.
 - The test uses each of its island's twists. That's tried once for each grammar, and isn't guaranteed.
-- No cord has more than 16 knots, and the labels at the end add up to its number. Both are tried for
-  every number in every grammar.
-- Hints, the count of ways that still fit, the keeper's remarks and explanations, links, saving, two
-  tabs at once, and all that the page shows.
+- Hints, the count of ways that still fit, the keeper's other remarks, the marks that are shown at the
+  end, links, saving, and two tabs at once.
 
 ## The code
 
@@ -62,11 +86,14 @@ It's in site/src. These files have the rules, with no vars or views:
 | catalog, island | Which ways of counting there are, and which one an island has |
 | evidence, lesson | What some cords reveal, and which piles reveal everything |
 | trial, game | The final test, and the course of a game |
+| fairness | What makes a test fair, for the proofs alone |
 | draft, journal | An unfinished answer, and all that's saved |
+| chalk | What's written beside the knots |
 | runs, verdict, secrets | How cords, mistakes and grammars are put into words |
 
 session and tying hold the state, and the other files are views. An island is worked out from its level
-and number, so a change to the catalog changes the puzzle behind each saved game and link.
+and number, so a change to the catalog changes the puzzle behind each saved game and link. A test pins
+one island of each grammar, so that doesn't happen unnoticed.
 
 The page uses Stet's look, icons, dialogs and toasts, and extra/sortable for the total's knots. It leaves
 out tabs, since the cords have to stay in sight during the test, and tooltips, since the knots are named
