@@ -1,5 +1,5 @@
 import test_tabs { BrowserTab, css }
-import ./helpers { enter_storehouse, land_on, numbers_in, offer, read_as, tie, vamoni }
+import ./helpers { enter_storehouse, knots_in, land_on, numbers_in, offer, read_as, tie, vamoni }
 
 with test_tabs
 
@@ -34,6 +34,17 @@ test "nothing gives the answers away while there's a try left" {
 
   expect tab.count(css(".cord text")) == 20 and tab.count(css(".secrets")) == 1
   expect [29, 48, 69, 146].all(number => numbers_in(all_that_shows(tab)).has(number))
+}
+
+test "a harvest's cord isn't read out if it's copied as the total, even with a knot added" {
+  tab = land_on(vamoni)
+  enter_storehouse(tab)
+  read_as(tab, 1, 2, 3)
+  tie(tab, each("", "ring"))
+  tie(tab, knots_in(tab, ".old-record > :nth-child({each(1..=3)})"))
+  tab.click("Show the keeper")
+  expect tab.has_text(css(".fault"), "Try once more.")
+  expect numbers_in(tab.texts(css(".fault")).join(" ")) == []
 }
 
 test "on the old record and on the wall, each guess is beside its own knot" {
