@@ -7,18 +7,31 @@ pub fn find_fault(language: Language, trial: Trial, answer: Answer) -> Text {
   "{about_readings(trial, answer)} {about_total(language, trial, answer.total)}"
 }
 
-// Her words depend on which answers were right, and on whether the total has the right knots. They
-// say nothing else about what the answers are.
-pub proof fn tells_only_the_marks(language: Language, trial: Trial, other: Trial, answer: Answer) {
-  require every crop: Crop {
-    answer.reads_rightly(trial, crop) == answer.reads_rightly(other, crop)
-  }
+// All that a try may teach the player: which answers were right, whether the total is a cord at
+// all, and whether it has the right knots.
+spec fn marks(language: Language, trial: Trial, answer: Answer) -> List<Bool> {
+  [
+    answer.reads_rightly(trial, :barley),
+    answer.reads_rightly(trial, :millet),
+    answer.reads_rightly(trial, :rice),
+    language.read(answer.total) == trial.total,
+    language.read(answer.total) is not none,
+    has_right_knots(language, trial, answer.total),
+  ]
+}
 
-  require (language.read(answer.total) == trial.total)
-    == (language.read(answer.total) == other.total)
-  require has_right_knots(language, trial, answer.total)
-    == has_right_knots(language, other, answer.total)
-  claim find_fault(language, trial, answer) == find_fault(language, other, answer)
+// Two tries with the same marks get the same words, on any two islands. So she can't let slip an
+// answer, or what any cord or knot is worth.
+pub proof fn tells_only_the_marks(
+  language: Language,
+  trial: Trial,
+  answer: Answer,
+  other_language: Language,
+  other_trial: Trial,
+  other_answer: Answer,
+) {
+  require marks(language, trial, answer) == marks(other_language, other_trial, other_answer)
+  claim find_fault(language, trial, answer) == find_fault(other_language, other_trial, other_answer)
 }
 
 fn about_readings(trial: Trial, answer: Answer) -> Text {
