@@ -50,8 +50,9 @@ for all 884.
 
 **The final test doesn't give its answers away.** It's proved that until the game is over, the chalk
 beside each knot is just the player's guess for that knot. It's also proved that what the keeper says of
-a try depends on the answers only through which were right, and whether the total had the right knots.
-That nothing else on the page shows an answer is only tested, on one island.
+a try depends only on which answers were right, whether the total is some number's cord, and whether it
+has the right knots. So she never says what a cord is worth. That nothing else on the page shows an
+answer is only tested, on one island.
 
 **A game is won just when a try has the three harvests and the keeper's own cord for the total,** and is
 lost just when two tries haven't. This is proved, and so are these:

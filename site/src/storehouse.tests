@@ -88,7 +88,7 @@ test "the keeper says which harvests were misread" {
   tie(tab, "ring bow")
   tab.click("Show the keeper")
   expect tab.texts(css(".fault"))
-    == ["{expected} Your total says 21, which is not their sum. Try once more."]
+    == ["{expected} Your total is well tied, but it is not their sum. Try once more."]
   expect tab.is_disabled("Show the keeper")
 }
 

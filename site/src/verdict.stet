@@ -48,7 +48,7 @@ fn about_total(language: Language, trial: Trial, cord: [Knot]) -> Text {
     return if total == trial.total {
       "Your total is right."
     } else {
-      "Your total says {total}, which is not their sum."
+      "Your total is well tied, but it is not their sum."
     }
   }
 
