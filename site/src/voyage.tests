@@ -1,5 +1,7 @@
+import json
 import test_tabs { BrowserTab, css, open_tab, wait }
 import ./helpers { enter_storehouse, knots_in, land_on, offer, read_as, rukahi, tie, vamoni }
+import ./journal { Journal, storage_key }
 
 with test_tabs
 
@@ -93,4 +95,39 @@ test "a link that's answered late doesn't give back a try that another tab has u
   quick.reload()
   expect slow.has_text(css("main"), "Try once more.")
   expect quick.has_text(css("main"), "Try once more.")
+}
+
+test "a link that's answered late asks again before it ends a game on another island" {
+  slow = land_on(rukahi)
+  offer(slow, [47])
+  slow.visit("/?island=fiendish-290")
+
+  quick = open_tab("/")
+  quick.click("New island")
+  sail(quick, "Gentle")
+  offer(quick, [3, 4, 5])
+
+  expect slow.has_text(css("dialog"), "your unfinished game on Rukahi.")
+  slow.click("Sail")
+  expect quick.has_text(css("hgroup"), "Tanaso") and quick.is_visible("7 offerings left")
+  expect slow.has_text(css("dialog"), "your unfinished game on Tanaso.")
+
+  (choice, island, left) = each(("Stay here", "Tanaso", 7), ("Sail", "Vamoni", 10))
+  slow.click(choice)
+  expect quick.has_text(css("hgroup"), island) and quick.is_visible("{left} offerings left")
+  expect slow.count(css("dialog")) == 0
+}
+
+test "a tab that hasn't heard of a game warns of it before sailing on" {
+  var journal = Journal(vamoni)
+  _ = journal.offer(47)
+  tab = land_on(vamoni)
+  tab.click("New island")
+  tab.store(:local, storage_key, json.encode(journal), is_heard: false)
+  sail(tab, "Gentle")
+  expect json.try_decode<Journal>(tab.stored(:local, storage_key) else "") == journal
+  expect tab.has_text(css("dialog"), "your unfinished game on Vamoni.")
+
+  sail(tab, "Gentle")
+  expect tab.has_text(css("hgroup"), "One twist") and tab.count(css("dialog")) == 0
 }
