@@ -16,6 +16,7 @@ pub type Journal {
 }
   // Only leaving the island starts a game afresh.
   claim every method { @game.island != old @game.island or @game.follows(old @game) }
+  claim every method except [sail_to] { @game.island == old @game.island }
   claim every method except [hand_in] { @deciphered == old @deciphered }
 
 pub Journal is Json
@@ -47,8 +48,16 @@ pub fn Journal.hand_in(edit self) {
   if @game.stage() == :won and not @deciphered.has(@game.island) { @deciphered.push(@game.island) }
 }
 
-pub fn Journal.sail_to(edit self, island: Island) {
+// `giving_up` is the island whose unfinished game the player has agreed to lose, if there is one.
+pub fn Journal.sail_to(edit self, island: Island, giving_up: Island?) {
   claim @game.island == island
+
+  // Nothing of an unfinished game is lost, unless it's the one that the player gave up.
+  claim if giving_up != old @game.island and old @game.stage() is :offering | :storehouse {
+    @game.stage() == old @game.stage()
+      and @game.asked == old @game.asked
+      and @game.attempts == old @game.attempts
+  }
 
   // Another tab may have got there first, and begun to play.
   if island == @game.island { return }

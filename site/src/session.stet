@@ -51,4 +51,6 @@ pub fn move_knot(move: sortable.Move<Int>) {
 
 pub fn hand_in() { @saved.change(it => it.hand_in()) }
 
-pub fn sail_to(island: Island) { @saved.change(it => it.sail_to(island)) }
+pub fn sail_to(island: Island, giving_up: Island?) {
+  @saved.change(it => it.sail_to(island, giving_up))
+}

@@ -16,6 +16,8 @@ table emblem(level: Level) -> Knot {
 }
 
 pub view SetSail(on.close) {
+  giving_up: Island? = if session.is_midway { session.visit.island } else { none }
+
   <dialog.Dialog aria-labelledby="set-sail" on.close={on.close()}>
     <h2 id="set-sail">"Sail to a new island"</h2>
     <p>
@@ -26,7 +28,7 @@ pub view SetSail(on.close) {
         deciphered = session.deciphered.count(island => island.level == level)
         <button
           on.click={
-            session.sail_to(session.visit.island.next(level))
+            session.sail_to(session.visit.island.next(level), giving_up)
             on.close()
           }
         >
@@ -66,14 +68,16 @@ task follow_link {
   }
 
   if island == session.visit.island { return }
+  var giving_up: Island? = none
   if session.is_midway {
+    giving_up = session.visit.island
     question = "Sail to {island.name()}?"
     is_sure =
       await dialog.confirm(question, detail: what_is_lost(), accept: "Sail", decline: "Stay here")
     if not is_sure { return }
   }
 
-  session.sail_to(island)
+  session.sail_to(island, giving_up)
 }
 
 fn parse_island(code: Str) -> Island? {
