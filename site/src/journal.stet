@@ -48,9 +48,16 @@ pub fn Journal.hand_in(edit self) {
   if @game.stage() == :won and not @deciphered.has(@game.island) { @deciphered.push(@game.island) }
 }
 
+// Whether the player would lose something by leaving.
+pub fn Journal.is_midway(self) -> Bool {
+  @game != Game(@game.island) and @game.stage() is :offering | :storehouse
+}
+
 // `giving_up` is the island whose unfinished game the player has agreed to lose, if there is one.
-pub fn Journal.sail_to(edit self, island: Island, giving_up: Island?) {
-  claim @game.island == island
+// Returns false if they have to be asked first.
+pub fn Journal.sail_to(edit self, island: Island, giving_up: Island?) -> Bool {
+  claim result == (@game.island == island)
+  claim if giving_up == old @game.island or not old @is_midway() { result }
 
   // Nothing of an unfinished game is lost, unless it's the one that the player gave up.
   claim if giving_up != old @game.island and old @game.stage() is :offering | :storehouse {
@@ -60,8 +67,10 @@ pub fn Journal.sail_to(edit self, island: Island, giving_up: Island?) {
   }
 
   // Another tab may have got there first, and begun to play.
-  if island == @game.island { return }
+  if island == @game.island { return true }
+  if @is_midway() and giving_up != @game.island { return false }
   self = Journal { game: Game(island), deciphered: @deciphered }
+  true
 }
 
 // The guesses are kept under the names of their knots.

@@ -19,7 +19,7 @@ pub live notes = @saved.value.notes
 pub live draft = @saved.value.draft
 pub live stage = @visit.stage()
 pub live deciphered = @saved.value.deciphered
-pub live is_midway = @stage == :storehouse or (@stage == :offering and not @visit.asked.is_empty())
+pub live is_midway = @saved.value.is_midway()
 pub live language = @visit.island.language()
 pub live trial = @visit.trial()
 pub live knots_in_use = @language.knots_in_use()
@@ -51,6 +51,6 @@ pub fn move_knot(move: sortable.Move<Int>) {
 
 pub fn hand_in() { @saved.change(it => it.hand_in()) }
 
-pub fn sail_to(island: Island, giving_up: Island?) {
+pub fn sail_to(island: Island, giving_up: Island?) -> Bool {
   @saved.change(it => it.sail_to(island, giving_up))
 }

@@ -27,10 +27,7 @@ pub view SetSail(on.close) {
       for level in Level.all {
         deciphered = session.deciphered.count(island => island.level == level)
         <button
-          on.click={
-            session.sail_to(session.visit.island.next(level), giving_up)
-            on.close()
-          }
+          on.click={if session.sail_to(session.visit.island.next(level), giving_up) { on.close() }}
         >
           <KnotIcon knot={emblem(level)}/>
           <b>{level.title}</b>
@@ -67,17 +64,15 @@ task follow_link {
     return
   }
 
-  if island == session.visit.island { return }
+  // Another tab may begin a different game while the question is open, and then it's asked again.
   var giving_up: Island? = none
-  if session.is_midway {
+  while not session.sail_to(island, giving_up) {
     giving_up = session.visit.island
     question = "Sail to {island.name()}?"
     is_sure =
       await dialog.confirm(question, detail: what_is_lost(), accept: "Sail", decline: "Stay here")
     if not is_sure { return }
   }
-
-  session.sail_to(island, giving_up)
 }
 
 fn parse_island(code: Str) -> Island? {
