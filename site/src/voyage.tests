@@ -66,6 +66,21 @@ test "a link doesn't end a game without asking" {
   expect tab.has_text(css("hgroup"), "Vamoni") and tab.is_visible("10 offerings left")
 }
 
+test "jottings aren't lost without a warning, even before the first pile" {
+  tab = land_on(rukahi)
+  tab.type("Jottings", "Try 12, 24 and 59 first")
+  tab.visit("/?island=fiendish-290")
+  expect tab.value("Jottings") == "Try 12, 24 and 59 first"
+  tab.click("Stay here")
+  tab.click("New island")
+  expect tab.has_text(css("dialog"), "You’ll lose your unfinished game on Rukahi.")
+  tab.click("Stay here")
+
+  tab.type("Jottings", "")
+  tab.visit("/?island=fiendish-290")
+  expect tab.has_text(css("hgroup"), "Vamoni") and tab.count(css("dialog")) == 0
+}
+
 test "a broken link says so" {
   tab = open_tab("/?island={each("", "gentle", "gentle-0", "easy-5", "gentle-100000")}")
   expect tab.is_visible("That link leads to no island.") and tab.is_visible("10 offerings left")
