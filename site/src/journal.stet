@@ -64,6 +64,7 @@ pub fn Journal.sail_to(edit self, island: Island, giving_up: Island?) -> Bool {
     @game.stage() == old @game.stage()
       and @game.asked == old @game.asked
       and @game.attempts == old @game.attempts
+      and self == Journal { ..old self, game: @game }
   }
 
   // Another tab may have got there first, and begun to play.
