@@ -64,7 +64,8 @@ lost just when two tries haven't. This is proved, and so are these:
 - No method of a game takes back a pile or a try, or changes a win or a loss. Nor does a method of the
   journal, unless it leaves the island. That the page changes the journal only by those methods isn't
   proved. Someone who leaves and comes back by a link starts afresh.
-- Sailing ends an unfinished game only if the player was warned about that island's game.
+- Sailing loses nothing of an unfinished game, not even a jotting, unless the player was warned about
+  that island's game.
 - Handing in an answer counts the island as deciphered just when the game is won, and only once.
 
 These are only tested:

@@ -50,7 +50,8 @@ pub fn Journal.hand_in(edit self) {
 
 // Whether the player would lose something by leaving.
 pub fn Journal.is_midway(self) -> Bool {
-  @game != Game(@game.island) and @game.stage() is :offering | :storehouse
+  untouched = Journal { game: Game(@game.island), deciphered: @deciphered }
+  self != untouched and @game.stage() is :offering | :storehouse
 }
 
 // `giving_up` is the island whose unfinished game the player has agreed to lose, if there is one.
