@@ -53,6 +53,15 @@ test "a shared link brings a friend to the same island, with a bare wall" {
   expect knots_in(friend, ".pegs") == "ring barrel" and friend.address() == "/"
 }
 
+test "a newcomer who shares their island is still on it after a reload" {
+  tab = open_tab("/")
+  tab.click("Share")
+  (_, some(query)) = (tab.copied() else "").cut('?') else panic("the link names an island")
+  friend = open_tab("/?{query}", browser: "phone")
+  tab.reload()
+  expect tab.texts(css("hgroup p")) == friend.texts(css("hgroup p"))
+}
+
 test "a link doesn't end a game without asking" {
   tab = land_on(rukahi)
   offer(tab, [47])
