@@ -1,5 +1,5 @@
 import json
-import test_tabs { css, open_tab, wait }
+import test_tabs { BrowserTab, css, open_blank_tab, open_tab, wait }
 import ./helpers {
   enter_storehouse, knots_in, land_on, offer, read_as, rukahi, speech, tie, vamoni,
 }
@@ -109,6 +109,50 @@ test "a newcomer's island and cords outlast a reload" {
   tab.reload()
   expect (tab.texts(css("hgroup p")), knots_in(tab, ".pegs")) == before
   expect speech(tab).contains("Your cords are where you left them.")
+}
+
+type Arrival = newcomer | by_link | by_broken_link | with_damaged_save
+type Move = ask_for_hint | share | jot | offer_pile | go_to_storehouse | sail_on
+type FewMoves = List<Move> where it.size <= 4
+
+fn make_move(tab: BrowserTab, move: Move) {
+  is_offering = tab.is_visible("Offer the pile")
+  match move {
+    :ask_for_hint => if is_offering { tab.click("Hint") }
+    :share => tab.click("Share")
+    :jot => tab.type("Jottings", "{tab.value("Jottings")}?")
+    :offer_pile => if is_offering { offer(tab, [77 + tab.count(css(".cord"))]) }
+    :go_to_storehouse => if is_offering { enter_storehouse(tab) }
+    :sail_on => {
+      tab.click("New island")
+      tab.click(css(".levels button", showing: "Tangled"))
+    }
+  }
+}
+
+fn game_shown(tab: BrowserTab) -> (List<Text>, Text) {
+  (tab.texts(css("hgroup p, .wall")), tab.value("Jottings"))
+}
+
+test "however a visit begins and goes on, a reload or a second tab shows the same game" (
+  arrival: Arrival,
+  moves: FewMoves,
+) {
+  set_time_limit(2m)
+  tab = open_blank_tab()
+  if arrival == :with_damaged_save { tab.store(:local, storage_key, `{"game": 5}`) }
+  tab.visit(match arrival {
+    :newcomer | :with_damaged_save => "/"
+    :by_link => "/?island=fiendish-290"
+    :by_broken_link => "/?island=nowhere"
+  })
+
+  for move in moves { make_move(tab, move) }
+
+  shown = game_shown(tab)
+  expect game_shown(open_tab("/")) == shown
+  tab.reload()
+  expect game_shown(tab) == shown
 }
 
 test "the pile has as many grains as the field or the slider says" {
