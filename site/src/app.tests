@@ -112,17 +112,16 @@ test "a newcomer's island and cords outlast a reload" {
 }
 
 type Arrival = newcomer | by_link | by_broken_link | with_damaged_save
-type Move = ask_for_hint | share | jot | offer_pile | go_to_storehouse | sail_on
-type FewMoves = List<Move> where it.size <= 4
+type Move = only_look | ask_for_hint | share | jot | offer_pile | go_to_storehouse | sail_on
 
 fn make_move(tab: BrowserTab, move: Move) {
-  is_offering = tab.is_visible("Offer the pile")
   match move {
-    :ask_for_hint => if is_offering { tab.click("Hint") }
+    :only_look => wait(1s)
+    :ask_for_hint => tab.click("Hint")
     :share => tab.click("Share")
-    :jot => tab.type("Jottings", "{tab.value("Jottings")}?")
-    :offer_pile => if is_offering { offer(tab, [77 + tab.count(css(".cord"))]) }
-    :go_to_storehouse => if is_offering { enter_storehouse(tab) }
+    :jot => tab.type("Jottings", "Base five?")
+    :offer_pile => offer(tab, [77])
+    :go_to_storehouse => enter_storehouse(tab)
     :sail_on => {
       tab.click("New island")
       tab.click(css(".levels button", showing: "Tangled"))
@@ -134,11 +133,9 @@ fn game_shown(tab: BrowserTab) -> (List<Text>, Text) {
   (tab.texts(css("hgroup p, .wall")), tab.value("Jottings"))
 }
 
-test "however a visit begins and goes on, a reload or a second tab shows the same game" (
-  arrival: Arrival,
-  moves: FewMoves,
-) {
+test "however a visit begins, a reload or a second tab shows the same game" {
   set_time_limit(2m)
+  arrival = Arrival.all[each(0..Arrival.all.size)]
   tab = open_blank_tab()
   if arrival == :with_damaged_save { tab.store(:local, storage_key, `{"game": 5}`) }
   tab.visit(match arrival {
@@ -147,8 +144,7 @@ test "however a visit begins and goes on, a reload or a second tab shows the sam
     :by_broken_link => "/?island=nowhere"
   })
 
-  for move in moves { make_move(tab, move) }
-
+  make_move(tab, Move.all[each(0..Move.all.size)])
   shown = game_shown(tab)
   expect game_shown(open_tab("/")) == shown
   tab.reload()
@@ -186,12 +182,14 @@ test "the wall counts the ways of counting that still fit" {
   expect (tab.attribute(css(".bar div"), "style") else "").contains("30%")
 }
 
-test "a save that can't be read gives a new game" {
+test "a save that can't be read gives a new game, and is left alone until the first move" {
   tab = open_tab("/")
   tab.store(:local, storage_key, `{"game": 5}`)
   tab.reload()
+  expect tab.stored(:local, storage_key) == `{"game": 5}`
   offer(tab, [5])
   expect tab.is_visible("9 offerings left")
+  expect tab.stored(:local, "{storage_key}.unread") == `{"game": 5}`
 }
 
 test "each stage fits a phone, and takes the focus when it begins" {

@@ -10,9 +10,21 @@ import ./journal { Journal, storage_key }
 import ./language { Knot }
 import ./trial { Crop }
 
-var first_island = Island { level: :gentle, number: 1 + Random.below(last_number) }
+// A save that can't be read may be a newer build's, so it's left alone until the player makes a
+// move. Until then, every reload has to choose the same island in its place.
+var first_island = Island {
+  level: :gentle,
+  number: if Storage.get(:local, storage_key) is none { 1 + Random.below(last_number) } else { 1 },
+}
 
 live saved = storage.slot(storage_key, Journal(@first_island))
+
+// A newcomer's island is drawn by lot, so it's saved at once, or a reload would draw another.
+task keep_first_island {
+  if @saved.found is none and not @saved.is_unreadable {
+    @saved.change(_ => {})
+  }
+}
 
 pub live visit = @saved.value.game
 pub live notes = @saved.value.notes
