@@ -19,6 +19,19 @@ New island offers three levels, and Share copies a link to the same puzzle. The 
 
 It's written in Stet, whose pages are experimental. It has only been tried in Chromium.
 
+## Open questions for the owner
+
+1. **Should the test use only what the player's own piles showed?** Today it may use anything that some
+   ten piles could have shown. On gentle-57, one pile of 48 leaves one way of counting, so the wall says
+   so and lights up "Go to the storehouse". The total then needs two knots that no cord has shown, and
+   the player has to guess which is which. The test could keep to the knots that were seen, or the
+   button could stay unlit until Hint has nothing left to suggest.
+2. **Should a second visit to an island count?** Someone who loses, sails away and comes back by a link
+   starts afresh. With the same piles they get the same test, whose answers they've seen, and the
+   island counts as deciphered. The journal could remember lost islands, and not count them.
+3. **Should the test always use each of its island's twists?** A player who offers the ten dozens from
+   24 to 132 leaves few for the test, and on some islands, such as gentle-120, it then lacks a twist.
+
 ## The rules, and how they're kept
 
 The proofs are about the rules' functions. That the page calls them with the right values, and draws
@@ -51,8 +64,8 @@ for all 884.
 **The final test doesn't give its answers away.** It's proved that until the game is over, the chalk
 beside each knot is just the player's guess for that knot. It's also proved that what the keeper says of
 a try depends only on which answers were right, whether the total is some number's cord, and whether it
-has the right knots. So she never says what a cord is worth. That nothing else on the page shows an
-answer is only tested, on one island.
+has the right knots. So she never says what a cord is worth. That her words match those marks, and that
+nothing else on the page shows an answer, are only tested, on an island or two.
 
 **A game is won just when a try has the three harvests and the keeper's own cord for the total,** and is
 lost just when two tries haven't. This is proved, and so are these:
@@ -60,12 +73,12 @@ lost just when two tries haven't. This is proved, and so are these:
 - A game has at most ten offerings and two tries. A repeated pile or answer costs nothing, and no pile is
   accepted once the test has been seen.
 - The answer that's marked is the one that the player put together, and the basket has every knot that a
-  total could need. Reading a number from what's typed is only tested.
+  total could need. Reading a number from what's typed, and untying or moving a knot, are only tested.
 - No method of a game takes back a pile or a try, or changes a win or a loss. Nor does a method of the
   journal, unless it leaves the island. That the page changes the journal only by those methods isn't
   proved. Someone who leaves and comes back by a link starts afresh.
-- Sailing loses nothing of an unfinished game, not even a jotting, unless the player was warned about
-  that island's game.
+- Sailing loses nothing of an unfinished game, not even a jotting, unless the player agreed to give
+  up that island's game. That the page asks them first is only tested.
 - Handing in an answer counts the island as deciphered just when the game is won, and only once.
 
 These are only tested:
