@@ -12,6 +12,9 @@ pub const vamoni = Island { level: :fiendish, number: 290 }
 // five. Up to two rings take one away each, and a clover sets the first dozen aside.
 pub const rukahi = Island { level: :fiendish, number: 135 }
 
+// Here one pile of 48 leaves a single way of counting, but shows only three of her five knots.
+pub const namoni = Island { level: :gentle, number: 57 }
+
 // An island for each grammar in the catalog.
 pub fn one_island_of_each_kind() -> List<Island> {
   Level.all.flat_map(level => {
