@@ -15,6 +15,9 @@ pub const rukahi = Island { level: :fiendish, number: 135 }
 // Here one pile of 48 leaves a single way of counting, but shows only three of her five knots.
 pub const namoni = Island { level: :gentle, number: 57 }
 
+// Here beads part the places 1, 4, 24 and 96, so 96 is the first cord to have a third bead.
+pub const nirimo = Island { level: :gentle, number: 6 }
+
 // An island for each grammar in the catalog.
 pub fn one_island_of_each_kind() -> List<Island> {
   Level.all.flat_map(level => {

@@ -1,5 +1,6 @@
 import test_tabs { BrowserTab, css }
-import ./helpers { land_on, namoni, offer }
+import ./helpers { land_on, namoni, nirimo, offer }
+import ./island { Island }
 
 with test_tabs
 
@@ -15,4 +16,15 @@ test "the way to the storehouse isn't lit on a bare wall, or with a pile left an
   }
 
   expect is_lit(tab)
+}
+
+test "one way of counting isn't enough to send the player on, if their cords don't show all of it" {
+  cases: List<(Island, List<Int>)> = [(namoni, [48]), (nirimo, [24, 47])]
+  (island, piles) = cases[each(0..2)]
+  tab = land_on(island)
+  offer(tab, piles)
+  expect tab.has_text(css(".doubt"), "Only one way of counting fits these cords")
+  expect not is_lit(tab) and not tab.has_text(css(".doubt"), "Can you see it?")
+  tab.click("Go to the storehouse")
+  expect tab.has_text(css("dialog"), "The test may use something that your cords don’t show.")
 }
