@@ -1,8 +1,8 @@
 // The state of the page, and every way in which it changes.
 import storage
 import extra/sortable
+import ./advice { Advice }
 import ./chalk { chalk }
-import ./evidence
 import ./game { Offer }
 import ./grammar { Quantity }
 import ./island { Island, last_number }
@@ -35,7 +35,7 @@ pub live is_midway = @saved.value.is_midway()
 pub live language = @visit.island.language()
 pub live trial = @visit.trial()
 pub live knots_in_use = @language.knots_in_use()
-pub live suspects_left = evidence.suspects(@language, @visit.asked).size
+pub live advice = Advice(@language.grammar, @visit.asked)
 
 pub fn labels(quantity: Quantity) -> List<Text> { chalk(@stage, @language, @notes, quantity) }
 

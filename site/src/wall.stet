@@ -43,8 +43,7 @@ pub view Wall() {
     <footer>
       <Doubt/>
       if session.stage == :offering {
-        is_time = asked.size == most_offerings or session.suspects_left == 1
-        <button class.primary={is_time} on.click={await go_to_storehouse()}>
+        <button class.primary={session.advice.is_time_to_go()} on.click={await go_to_storehouse()}>
           "Go to the storehouse"
         </button>
       }
@@ -54,12 +53,10 @@ pub view Wall() {
 
 fn go_to_storehouse() {
   island = session.visit.island
-  unused = most_offerings - session.visit.asked.size
-  if unused > 0 {
-    loss = unused.with_noun("unused offering", "unused offerings")
+  if session.advice.before_going() is some(detail) {
     is_ready = await dialog.confirm(
       "Go to the storehouse?",
-      detail: "That starts the final test, and gives up your {loss}.",
+      detail: detail,
       accept: "I’m ready",
       decline: "Not yet",
     )
@@ -72,7 +69,7 @@ fn go_to_storehouse() {
 }
 
 view Doubt() {
-  left = session.suspects_left
+  left = session.advice.ways_left
   known = catalog.grammars.size
 
   // Each halving of the suspects fills the same length of the bar.
@@ -80,15 +77,6 @@ view Doubt() {
 
   <div class="doubt">
     <div class="bar"><div style.width="{(100.0 * share).round()}%"></div></div>
-    <p>
-      if left == known {
-        "These islands have {known} ways of counting. Which is hers?"
-      } else if left == 1 {
-        "Only one way of counting fits these cords."
-        if session.stage == :offering { " Can you see it?" }
-      } else {
-        "{left} of the islands’ {known} ways of counting fit these cords."
-      }
-    </p>
+    <p>{session.advice.on_the_wall(session.stage)}</p>
   </div>
 }
