@@ -1,40 +1,53 @@
 // What the page tells a player about whether their cords are enough for the test.
 import ./catalog
 import ./evidence
-import ./fairness { is_familiar }
+import ./fairness { is_familiar, teaches_every_cord }
 import ./game { Stage }
 import ./grammar { Grammar, Quantity }
 import ./language { Language }
-import ./lesson { most_offerings }
+import ./lesson { example_of_unseen_feature, hint, most_offerings }
 
-pub type Advice { piles_offered: Size, pub readonly ways_left: Size }
+pub type Advice { piles_offered: Size, pub readonly ways_left: Size, are_cords_complete: Bool }
 
 pub fn Advice.new(grammar: Grammar, piles: [Quantity]) -> Advice {
-  Advice { piles_offered: piles.size, ways_left: evidence.suspects(Language(grammar), piles).size }
+  claim result.are_cords_complete == (hint(grammar, piles) is none)
+
+  // Asking for a hint would be slower, since that may weigh every pile against every suspect.
+  ways_left = evidence.suspects(Language(grammar), piles).size
+  are_cords_complete = ways_left <= 1 and example_of_unseen_feature(grammar, piles) is none
+  Advice { piles_offered: piles.size, ways_left, are_cords_complete }
 }
 
-pub fn Advice.is_time_to_go(self) -> Bool { @piles_offered == most_offerings or @ways_left == 1 }
+pub fn Advice.is_time_to_go(self) -> Bool {
+  @are_cords_complete or @piles_offered == most_offerings
+}
 
-pub fn Advice.on_the_wall(self, stage: Stage) -> Text {
+pub fn Advice.on_the_wall(self, stage: Stage) -> List<Text> {
   known = catalog.grammars.size
   if @ways_left == known {
-    return "These islands have {known} ways of counting. Which is hers?"
+    ["These islands have {known} ways of counting. Which is hers?"]
+  } else if @ways_left != 1 {
+    ["{@ways_left} of the islands’ {known} ways of counting fit these cords."]
+  } else if stage != :offering {
+    ["Only one way of counting fits these cords."]
+  } else if @are_cords_complete {
+    ["Only one way of counting fits these cords.", "Can you see it?"]
+  } else {
+    ["Only one way of counting fits these cords, but they don’t show all of it."]
   }
-
-  if @ways_left != 1 {
-    return "{@ways_left} of the islands’ {known} ways of counting fit these cords."
-  }
-
-  if stage != :offering { return "Only one way of counting fits these cords." }
-  "Only one way of counting fits these cords. Can you see it?"
 }
 
 // What the player is told before they go, or none if they have nothing left to give up.
-pub fn Advice.before_going(self) -> Text? {
+pub fn Advice.before_going(self) -> List<Text>? {
   unused = most_offerings - @piles_offered
   if unused <= 0 { return none }
   loss = unused.with_noun("unused offering", "unused offerings")
-  "That starts the final test, and gives up your {loss}."
+  var sentences: List<Text> = ["That starts the final test, and gives up your {loss}."]
+  if not @are_cords_complete {
+    sentences.push("The test may use something that your cords don’t show.")
+  }
+
+  sentences
 }
 
 // If any cord at all would be new to a player with a pile left, they're warned, and not urged on.
@@ -43,7 +56,9 @@ pub proof fn never_sends_anyone_unready(grammar: Grammar, piles: [Quantity], qua
 
   spec advice = Advice(grammar, piles)
   claim not advice.is_time_to_go()
-  claim not advice.on_the_wall(:offering).contains("Can you see it?")
-  claim advice.before_going() is some(words)
-    and words.contains("The test may use something that your cords don’t show.")
+  claim not advice.on_the_wall(:offering).has("Can you see it?")
+  claim advice.before_going() is some(sentences)
+    and sentences.has("The test may use something that your cords don’t show.")
+
+  if advice.are_cords_complete { teaches_every_cord(grammar, piles, quantity) }
 }

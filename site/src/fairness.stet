@@ -46,7 +46,14 @@ pub proof fn leaves_no_surprise(grammar: Grammar, quantity: Quantity) {
   claim is_familiar(grammar, lesson_for(grammar), quantity)
   claim lesson_for(grammar).size <= 10
 
-  piles = lesson_for(grammar)
+  teaches_every_cord(grammar, lesson_for(grammar), quantity)
+}
+
+// The same goes for any piles that show every feature.
+pub proof fn teaches_every_cord(grammar: Grammar, piles: [Quantity], quantity: Quantity) {
+  require every feature: Feature { covers(grammar, piles, feature) }
+  claim is_familiar(grammar, piles, quantity)
+
   signs = grammar.spell(quantity)
   prove every sign in signs {
     any pile in piles { grammar.spell(pile).has(sign) }

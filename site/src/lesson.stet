@@ -107,10 +107,16 @@ fn smallest_example(grammar: Grammar, feature: Feature) -> Quantity? {
 
 // A pile that would show a new feature or settle a doubt, or none if there's nothing left to find.
 pub fn hint(grammar: Grammar, asked: [Quantity]) -> Quantity? {
+  example_of_unseen_feature(grammar, asked) else evidence.most_revealing(Language(grammar), asked)
+}
+
+pub fn example_of_unseen_feature(grammar: Grammar, asked: [Quantity]) -> Quantity? {
+  claim (result is none) == every feature: Feature { covers(grammar, asked, feature) }
+
   for feature in Feature.all {
     if is_shown_by(grammar, asked, feature) { continue }
     if smallest_example(grammar, feature) is some(pile) { return pile }
   }
 
-  evidence.most_revealing(Language(grammar), asked)
+  none
 }

@@ -53,10 +53,10 @@ pub view Wall() {
 
 fn go_to_storehouse() {
   island = session.visit.island
-  if session.advice.before_going() is some(detail) {
+  if session.advice.before_going() is some(sentences) {
     is_ready = await dialog.confirm(
       "Go to the storehouse?",
-      detail: detail,
+      detail: sentences.join(" "),
       accept: "I’m ready",
       decline: "Not yet",
     )
@@ -77,6 +77,6 @@ view Doubt() {
 
   <div class="doubt">
     <div class="bar"><div style.width="{(100.0 * share).round()}%"></div></div>
-    <p>{session.advice.on_the_wall(session.stage)}</p>
+    <p>{session.advice.on_the_wall(session.stage).join(" ")}</p>
   </div>
 }
