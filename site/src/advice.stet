@@ -7,15 +7,25 @@ import ./grammar { Grammar, Quantity }
 import ./language { Language }
 import ./lesson { example_of_unseen_feature, hint, most_offerings }
 
-pub type Advice { piles_offered: Size, pub readonly ways_left: Size, are_cords_complete: Bool }
+// It holds no knot and no pile, so its words can't name one.
+pub type Advice {
+  piles_offered: Size,
+  pub readonly ways_left: Size,
+  are_cords_complete: Bool,
+  unseen_knots: Size,
+}
 
+// Islands that count alike get the same advice, whatever their knots and their tests are.
 pub fn Advice.new(grammar: Grammar, piles: [Quantity]) -> Advice {
   claim result.are_cords_complete == (hint(grammar, piles) is none)
 
+  language = Language(grammar)
+  ways_left = evidence.suspects(language, piles).size
+
   // Asking for a hint would be slower, since that may weigh every pile against every suspect.
-  ways_left = evidence.suspects(Language(grammar), piles).size
   are_cords_complete = ways_left <= 1 and example_of_unseen_feature(grammar, piles) is none
-  Advice { piles_offered: piles.size, ways_left, are_cords_complete }
+  unseen_knots = language.knots_missing_from(piles).size
+  Advice { piles_offered: piles.size, ways_left, are_cords_complete, unseen_knots }
 }
 
 pub fn Advice.is_time_to_go(self) -> Bool {
@@ -23,6 +33,11 @@ pub fn Advice.is_time_to_go(self) -> Bool {
 }
 
 pub fn Advice.on_the_wall(self, stage: Stage) -> List<Text> {
+  if stage != :offering or @piles_offered == 0 { return @about_ways(stage) }
+  @about_ways(stage) + @about_knots()
+}
+
+fn Advice.about_ways(self, stage: Stage) -> List<Text> {
   known = catalog.grammars.size
   if @ways_left == known {
     ["These islands have {known} ways of counting. Which is hers?"]
@@ -37,6 +52,10 @@ pub fn Advice.on_the_wall(self, stage: Stage) -> List<Text> {
   }
 }
 
+fn Advice.about_knots(self) -> List<Text> {
+  if @unseen_knots == 0 { [] } else { ["You haven’t seen {@unseen_knots} of her knots."] }
+}
+
 // What the player is told before they go, or none if they have nothing left to give up.
 pub fn Advice.before_going(self) -> List<Text>? {
   unused = most_offerings - @piles_offered
@@ -47,7 +66,7 @@ pub fn Advice.before_going(self) -> List<Text>? {
     sentences.push("The test may use something that your cords don’t show.")
   }
 
-  sentences
+  sentences + @about_knots()
 }
 
 // If any cord at all would be new to a player with a pile left, they're warned, and not urged on.
@@ -61,4 +80,15 @@ pub proof fn never_sends_anyone_unready(grammar: Grammar, piles: [Quantity], qua
     and sentences.has("The test may use something that your cords don’t show.")
 
   if advice.are_cords_complete { teaches_every_cord(grammar, piles, quantity) }
+}
+
+// Nor is anyone held back, or warned, once there's nothing left to find.
+pub proof fn agrees_with_hint(grammar: Grammar, piles: [Quantity]) {
+  require piles.size < 10
+
+  spec advice = Advice(grammar, piles)
+  spec is_complete = hint(grammar, piles) is none
+  claim advice.is_time_to_go() == is_complete
+  claim advice.before_going() is some(sentences)
+    and sentences.has("The test may use something that your cords don’t show.") == not is_complete
 }

@@ -31,6 +31,10 @@ pub fn Language.knots_in_use(self) -> List<Knot> {
     every knot in @tie(quantity) { result.has(knot) }
   }
 
+  claim every knot in result {
+    any quantity: Quantity { @tie(quantity).has(knot) }
+  }
+
   claim every i in 1..result.size { Int(result[i - 1]) < Int(result[i]) }
 
   tied = quantities().flat_map(quantity => @tie(quantity))
@@ -39,6 +43,16 @@ pub fn Language.knots_in_use(self) -> List<Knot> {
   }
 
   Knot.all.filter(knot => tied.has(knot))
+}
+
+// The knots that she uses, but that none of these piles' cords has.
+pub fn Language.knots_missing_from(self, piles: [Quantity]) -> List<Knot> {
+  claim every knot: Knot {
+    spec is_used = any quantity: Quantity { @tie(quantity).has(knot) }
+    result.has(knot) == (is_used and every pile in piles { not @tie(pile).has(knot) })
+  }
+
+  @knots_in_use().filter(knot => not piles.any(pile => @tie(pile).has(knot)))
 }
 
 // Returns none for a cord that the keeper would never tie.

@@ -1,11 +1,36 @@
 import test_tabs { BrowserTab, css }
-import ./helpers { land_on, namoni, nirimo, offer }
+import ./grammar { Quantity }
+import ./helpers { enter_storehouse, land_on, namoni, nirimo, offer, read_as, speech, tie, vamoni }
 import ./island { Island }
+import ./journal { storage_key }
 
 with test_tabs
 
 fn is_lit(tab: BrowserTab) -> Bool {
   tab.texts(css(".wall button.primary")) == ["Go to the storehouse"]
+}
+
+fn wall_says(tab: BrowserTab) -> Text { tab.texts(css(".doubt p")).join(" ") }
+
+// Opens the question before the storehouse, reads it, and says "Not yet".
+fn question(tab: BrowserTab) -> Text {
+  tab.click("Go to the storehouse")
+  words = tab.texts(css("dialog p")).join(" ")
+  tab.click("Not yet")
+  words
+}
+
+const gives_up = "That starts the final test, and gives up your"
+const warning = "The test may use something that your cords don’t show."
+const not_all = "Only one way of counting fits these cords, but they don’t show all of it."
+const can_you_see_it = "Only one way of counting fits these cords. Can you see it?"
+
+// Checks the numbers on the old record by winning with them.
+fn expect_record(tab: BrowserTab, barley: Quantity, millet: Quantity, rice: Quantity) {
+  read_as(tab, barley, millet, rice)
+  tie(tab, namoni.language().tie(barley + millet + rice).map(knot => knot.name).join(" "))
+  tab.click("Show the keeper")
+  expect tab.attribute(css("main"), "data-stage") == "won"
 }
 
 test "the way to the storehouse isn't lit on a bare wall, or with a pile left and many ways" {
@@ -27,4 +52,88 @@ test "one way of counting isn't enough to send the player on, if their cords don
   expect not is_lit(tab) and not tab.has_text(css(".doubt"), "Can you see it?")
   tab.click("Go to the storehouse")
   expect tab.has_text(css("dialog"), "The test may use something that your cords don’t show.")
+}
+
+test "with nothing offered, only the question counts the unseen knots" {
+  tab = land_on(namoni)
+  before = (tab.texts(css("main")), tab.stored(:local, storage_key))
+  expect wall_says(tab) == "These islands have 884 ways of counting. Which is hers?"
+  expect question(tab)
+    == "{gives_up} 10 unused offerings. {warning} You haven’t seen 5 of her knots."
+  expect (tab.texts(css("main")), tab.stored(:local, storage_key)) == before
+
+  // The cord for one rules nothing out, but it's the first pile.
+  offer(tab, [1])
+  expect wall_says(tab)
+    == "These islands have 884 ways of counting. Which is hers? You haven’t seen 4 of her knots."
+}
+
+test "a player who's been warned may go, and gets the same test, with no more warnings" {
+  tab = land_on(namoni)
+  offer(tab, [48])
+  expect wall_says(tab) == "{not_all} You haven’t seen 2 of her knots." and not is_lit(tab)
+  expect question(tab)
+    == "{gives_up} 9 unused offerings. {warning} You haven’t seen 2 of her knots."
+  enter_storehouse(tab)
+  expect wall_says(tab) == "Only one way of counting fits these cords."
+  expect_record(tab, 67, 10, 52)
+  expect wall_says(tab) == "Only one way of counting fits these cords."
+}
+
+test "the warnings end when the last knot has been seen" {
+  tab = land_on(namoni)
+  offer(tab, [48, 4])
+  for _ in 0..2 {
+    expect wall_says(tab) == "{not_all} You haven’t seen 1 of her knots." and not is_lit(tab)
+    tab.reload()
+  }
+
+  offer(tab, [125])
+  expect wall_says(tab) == can_you_see_it and is_lit(tab)
+  tab.click("Hint")
+  expect speech(tab).contains("no secrets left")
+  expect question(tab) == "{gives_up} 7 unused offerings."
+}
+
+test "cords with every knot aren't complete while a place is unseen" {
+  tab = land_on(nirimo)
+  expect question(tab).ends_with("You haven’t seen 2 of her knots.")  // One of them is the bead.
+  offer(tab, [24, 47])
+  expect wall_says(tab) == not_all and not is_lit(tab)
+  expect question(tab) == "{gives_up} 8 unused offerings. {warning}"
+  offer(tab, [96])
+  expect wall_says(tab) == can_you_see_it and is_lit(tab)
+  expect question(tab) == "{gives_up} 7 unused offerings."
+}
+
+test "nor are they complete while two ways of counting fit" {
+  tab = land_on(vamoni)
+  offer(tab, [1, 5, 4, 12, 20, 100, 19, 24])
+  expect wall_says(tab) == "2 of the islands’ 884 ways of counting fit these cords."
+  expect not is_lit(tab) and question(tab) == "{gives_up} 2 unused offerings. {warning}"
+}
+
+test "after ten piles the wall still counts unseen knots, but there's no question" {
+  tab = land_on(namoni)
+  offer(tab, [1, 2, 3, 5, 6, 7, 8, 10, 11, 12])
+  ways = "14 of the islands’ 884 ways of counting fit these cords."
+  expect wall_says(tab) == "{ways} You haven’t seen 3 of her knots." and is_lit(tab)
+  tab.click("Go to the storehouse")
+  expect tab.count(css("dialog")) == 0 and wall_says(tab) == ways
+  expect_record(tab, 66, 61, 22)
+}
+
+test "the longest warnings fit a phone" {
+  tab = land_on(namoni)
+  tab.resize(340, 700)
+  offer(tab, [48])
+  expect not tab.overflows_horizontally(css("html"))
+    and not tab.overflows_horizontally(css(".wall"))
+  tab.click("Go to the storehouse")
+  box = tab.bounding_box(css("dialog"))
+  expect box.x >= 0.0
+    and box.x + box.width <= 340.0
+    and box.y >= 0.0
+    and box.y + box.height <= 700.0
+  expect not tab.overflows_horizontally(css("dialog"))
 }
