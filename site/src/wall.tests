@@ -1,8 +1,9 @@
-import test_tabs { BrowserTab, css }
+import json
+import test_tabs { BrowserTab, css, open_tab }
 import ./grammar { Quantity }
 import ./helpers { enter_storehouse, land_on, namoni, nirimo, offer, read_as, speech, tie, vamoni }
 import ./island { Island }
-import ./journal { storage_key }
+import ./journal { Journal, storage_key }
 
 with test_tabs
 
@@ -136,4 +137,36 @@ test "the longest warnings fit a phone" {
     and box.y >= 0.0
     and box.y + box.height <= 700.0
   expect not tab.overflows_horizontally(css("dialog"))
+}
+
+test "a question about complete cords doesn't lead to the test of a visit that's begun since" {
+  tab = land_on(namoni)
+  offer(tab, [48, 4, 125])
+  tab.click("Go to the storehouse")
+
+  other = open_tab("/?island=gentle-6")
+  other.click("Sail")
+  other.visit("/?island=gentle-57")
+  if tab.is_visible("I’m ready") { tab.click("I’m ready") }
+  expect other.is_visible("10 offerings left") and tab.is_visible("10 offerings left")
+}
+
+test "a tab that hasn't heard of a new game doesn't start its test unwarned" {
+  tab = land_on(namoni)
+  has_question = each(true, false)
+  offer(tab, if has_question { [48, 4, 125] } else { [1, 2, 3, 5, 6, 7, 8, 10, 11, 12] })
+  journal = Journal(each(namoni, nirimo))
+  tab.store(:local, storage_key, json.encode(journal), is_heard: false)
+  tab.click("Go to the storehouse")
+  if has_question { tab.click("I’m ready") }
+  expect json.try_decode<Journal>(tab.stored(:local, storage_key) else "") == journal
+  expect tab.is_visible("10 offerings left") and question(tab).contains(warning)
+}
+
+test "a pile that another tab offers while the question is open doesn't keep the player out" {
+  tab = land_on(namoni)
+  tab.click("Go to the storehouse")
+  offer(open_tab("/"), [48])
+  tab.click("I’m ready")
+  expect_record(tab, 67, 10, 52)
 }
