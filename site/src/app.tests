@@ -77,7 +77,7 @@ test "there's no eleventh offering, even from two tabs that take turns" {
 test "a tab that hasn't heard that the offerings are over ties nothing more" {
   var journal = Journal(vamoni)
   if each(true, false) {
-    journal.enter_storehouse()
+    journal.enter_storehouse(journal.game)
   } else {
     for pile in 1..=10 { _ = journal.offer(pile) }
   }

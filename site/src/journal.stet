@@ -17,6 +17,9 @@ pub type Journal {
   // Only leaving the island starts a game afresh.
   claim every method { @game.island != old @game.island or @game.follows(old @game) }
   claim every method except [sail_to] { @game.island == old @game.island }
+  claim every method except [enter_storehouse] {
+    old @game.stage() != :offering or @game.stage() == :offering
+  }
   claim every method except [hand_in] { @deciphered == old @deciphered }
 
 pub Journal is Json
@@ -25,7 +28,16 @@ pub fn Journal.new(island: Island) -> Journal { Journal { game: Game(island) } }
 
 pub fn Journal.offer(edit self, pile: Quantity) -> Offer { @game.offer(pile) }
 
-pub fn Journal.enter_storehouse(edit self) { @game.enter_storehouse() }
+// `shown` is the game that the player had in front of them when they chose to go.
+pub fn Journal.enter_storehouse(edit self, shown: Game) {
+  claim if old @game.follows(shown) { @game.stage() != :offering }
+
+  // Nobody is tested on another island, or without a cord that they were counting on.
+  claim identical(self, old self)
+    or (@game.island == shown.island and every pile in shown.asked { @game.asked.has(pile) })
+
+  @game.enter_storehouse()
+}
 
 pub fn Journal.hand_in(edit self) {
   // What's marked is what the player wrote down.

@@ -3,7 +3,7 @@ import storage
 import extra/sortable
 import ./advice { Advice }
 import ./chalk { chalk }
-import ./game { Offer }
+import ./game { Game, Offer }
 import ./grammar { Quantity }
 import ./island { Island, last_number }
 import ./journal { Journal, storage_key }
@@ -47,7 +47,7 @@ pub fn guess(knot: Knot, meaning: Str) {
 
 pub fn jot(jottings: Str) { @saved.change(it => it.notes.jottings = jottings) }
 
-pub fn enter_storehouse() { @saved.change(it => it.enter_storehouse()) }
+pub fn enter_storehouse(shown: Game) { @saved.change(it => it.enter_storehouse(shown)) }
 
 pub fn read_as(crop: Crop, typed: Str) { @saved.change(it => it.draft.readings[crop.name] = typed) }
 

@@ -52,7 +52,7 @@ pub view Wall() {
 }
 
 fn go_to_storehouse() {
-  island = session.visit.island
+  shown = session.visit
   if session.advice.before_going() is some(sentences) {
     is_ready = await dialog.confirm(
       "Go to the storehouse?",
@@ -62,10 +62,10 @@ fn go_to_storehouse() {
     )
 
     // Another tab may have sailed on while the question was open.
-    if not is_ready or session.visit.island != island { return }
+    if not is_ready or session.visit.island != shown.island { return }
   }
 
-  session.enter_storehouse()
+  session.enter_storehouse(shown)
 }
 
 view Doubt() {
