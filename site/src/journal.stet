@@ -36,7 +36,10 @@ pub fn Journal.enter_storehouse(edit self, shown: Game) {
   claim identical(self, old self)
     or (@game.island == shown.island and every pile in shown.asked { @game.asked.has(pile) })
 
-  @game.enter_storehouse()
+  // Another tab may have sailed on since, and may even have come back to start afresh.
+  if @game.island == shown.island and @game.asked.starts_with(shown.asked) {
+    @game.enter_storehouse()
+  }
 }
 
 pub fn Journal.hand_in(edit self) {

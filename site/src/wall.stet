@@ -61,8 +61,7 @@ fn go_to_storehouse() {
       decline: "Not yet",
     )
 
-    // Another tab may have sailed on while the question was open.
-    if not is_ready or session.visit.island != shown.island { return }
+    if not is_ready { return }
   }
 
   session.enter_storehouse(shown)
