@@ -170,3 +170,16 @@ test "a pile that another tab offers while the question is open doesn't keep the
   tab.click("I’m ready")
   expect_record(tab, 67, 10, 52)
 }
+
+test "the keeper doesn't go on urging the player after another tab has started afresh" {
+  tab = land_on(namoni)
+  is_by_hint = each(true, false)
+  offer(tab, if is_by_hint { [48, 4, 125] } else { [1, 2, 3, 5, 6, 7, 8, 10, 11, 12] })
+  if each(true, false) { tab.reload() }
+  if is_by_hint { tab.click("Hint") }
+  expect speech(tab).contains(if is_by_hint { "no secrets left" } else { "storehouse is waiting" })
+
+  // A tab that was asleep hears only where the other one ended up.
+  tab.store(:local, storage_key, json.encode(Journal(namoni)))
+  expect tab.is_visible("10 offerings left") and speech(tab).starts_with("Bring me grain")
+}
