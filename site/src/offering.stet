@@ -7,29 +7,43 @@ import ./tying
 
 pub view Offering() {
   var pile: Quantity? = 7
-  var speech = greeting(session.visit.asked.size)
+  var last_words = greeting(session.visit.asked.size)
+  var piles_spoken_of = session.visit.asked
+
+  // If another tab has started the island afresh, she was speaking of cords that are gone.
+  live speech = if session.visit.asked.starts_with(@piles_spoken_of) {
+    @last_words
+  } else {
+    greeting(session.visit.asked.size)
+  }
+
   live cord_in_hand = tying.pile_in_hand.map(held => session.language.tie(held)) else []
   live piles_left = most_offerings - session.visit.asked.size
+
+  fn say(words: Str) {
+    @last_words = words
+    @piles_spoken_of = session.visit.asked
+  }
 
   fn offer() {
     offered = @pile else return
     outcome = session.offer(offered)
     if outcome != :too_late { tying.tie(offered) }
-    @speech = match outcome {
+    say(match outcome {
       :accepted if @piles_left == 0 =>
         "That is {offered}, and my last peg. The storehouse is waiting."
       :accepted => remark(offered, session.visit.asked.size)
       :repeated => "I have tied {offered} already, and would tie it no other way. Keep your grain."
       :too_late => "My pegs are full. The storehouse is waiting."
-    }
+    })
   }
 
   fn ask_for_hint() {
     if hint(session.language.grammar, session.visit.asked) is some(suggested) {
       @pile = suggested
-      @speech = "If I were you, I would wonder about {suggested}."
+      say("If I were you, I would wonder about {suggested}.")
     } else {
-      @speech = "I have no secrets left. It is all there on the wall."
+      say("I have no secrets left. It is all there on the wall.")
     }
   }
 
