@@ -178,7 +178,8 @@ test "she ties a knot at a time, and a cord that's interrupted is still hung who
 test "the wall counts the ways of counting that still fit" {
   tab = open_tab("/?island=gentle-21")  // Its first base is 3.
   offer(tab, [3])
-  expect tab.is_visible("114 of the islands’ 884 ways of counting fit these cords.")
+  ways = "114 of the islands’ 884 ways of counting fit these cords."
+  expect tab.is_visible("{ways} You haven’t seen 3 of her knots.")
   expect (tab.attribute(css(".bar div"), "style") else "").contains("30%")
 }
 
