@@ -5,7 +5,8 @@ invented ways of counting. She may change base between places, subtract from the
 bundle several units into one knot, or save a knot for a dozen.
 
 1. **Offer** her up to ten piles of 1 to 150 grains, and watch her tie each one. A bar shows how many
-   ways of counting still fit, and Hint suggests a revealing pile.
+   ways of counting still fit, the wall counts the knots that you haven't seen, and Hint suggests a
+   revealing pile.
 2. **Guess** in your notebook what each knot means. Your guesses show beside the knots.
 3. **Go to the storehouse,** read the three harvests on an old record, and tie their missing total.
    You get two tries, and then she explains everything.
@@ -18,19 +19,6 @@ New island offers three levels, and Share copies a link to the same puzzle. The 
     stet release        # writes site/dist, to be served at the top of a site
 
 It's written in Stet, whose pages are experimental. It has only been tried in Chromium.
-
-## Open questions for the owner
-
-1. **Should the test use only what the player's own piles showed?** Today it may use anything that some
-   ten piles could have shown. On gentle-57, one pile of 48 leaves one way of counting, so the wall says
-   so and lights up "Go to the storehouse". The total then needs two knots that no cord has shown, and
-   the player has to guess which is which. The test could keep to the knots that were seen, or the
-   button could stay unlit until Hint has nothing left to suggest.
-2. **Should a second visit to an island count?** Someone who loses, sails away and comes back by a link
-   starts afresh. With the same piles they get the same test, whose answers they've seen, and the
-   island counts as deciphered. The journal could remember lost islands, and not count them.
-3. **Should the test always use each of its island's twists?** A player who offers the ten dozens from
-   24 to 132 leaves few for the test, and on some islands, such as gentle-120, it then lacks a twist.
 
 ## The rules, and how they're kept
 
@@ -52,14 +40,42 @@ and that a screen reader's description has the whole cord, are only tested.
 
 **The final test avoids the numbers that were asked.** This is proved of its three harvests and of their
 total. So is that the total is their sum, that the four differ, and that they stay the same once seen.
+Avoiding the player's piles comes first, so the test needn't use every one of its island's twists.
 
-**The final test uses only features that the player could have uncovered.** The brief doesn't say what
-"the quantities allowed" are, and here they're any ten piles in range, whichever ones the player chose.
+**The final test uses only features that the player could have uncovered.** It may use anything that some
+ten piles could have shown, whichever ones the player chose, since choosing well is the puzzle.
 It's proved that each island has a *lesson* of at most ten piles, none of them in the test. Their cords
 have every kind of knot that the test's do, and as many beads, up to three. If the test has an empty
 place, or a cord with a right way up, so does the lesson. That no cord has a fourth bead, and that each
 lesson rules out the other 883 grammars, as by showing how far subtraction reaches, are only tested,
 for all 884.
+
+**While a pile is left, the page urges the player to the storehouse only if their cords show everything
+that the test could use, and warns them before they go if they don't.** The cords are *complete* when
+Hint has nothing left to suggest: only one way of counting fits, and they show every knot and every other
+feature that the island has. Until the player enters the storehouse:
+
+- The wall asks "Can you see it?" only when the cords are complete. If one way fits and they aren't, it
+  says that they don't show all of it. From the first pile on, it also counts any unseen knots, as the
+  notebook does, so a bead counts.
+- "Go to the storehouse" can always be pressed. It's lit just when the cords are complete, or ten piles
+  have been offered.
+- Unless they're complete, the question before the storehouse warns that the test may use something that
+  they don't show, and counts any unseen knots. After ten piles there's no question.
+- If another tab has sailed on or started afresh, so that the cords that were shown are gone, going does
+  nothing but show the game that's there now.
+
+It's proved that with a pile left, if any number's cord has a kind of knot, a bead up to the third, an
+empty place or a right way up that the player's cords lack, then the button is unlit, the wall doesn't
+ask, and the question warns. So is that with a pile left the button is lit, and the warning left out, just
+when Hint has nothing to suggest, and that the test begins only on the island and with the cords that
+were shown. Finding the ways that still fit, the number of unseen knots, the other wording, and the light
+after ten piles are only tested.
+
+**The warnings give no answer away.** They're worked out from the island's way of counting and the
+player's piles alone, by a function that's given neither the test nor the island's knots. They're written
+from three counts and whether the cords are complete, so they name no knot and no pile. That follows from
+the types, and has no claim of its own.
 
 **The final test doesn't give its answers away.** It's proved that until the game is over, the chalk
 beside each knot is just the player's guess for that knot. It's also proved that what the keeper says of
@@ -76,10 +92,13 @@ lost just when two tries haven't. This is proved, and so are these:
   total could need. Reading a number from what's typed, and untying or moving a knot, are only tested.
 - No method of a game takes back a pile or a try, or changes a win or a loss. Nor does a method of the
   journal, unless it leaves the island. That the page changes the journal only by those methods isn't
-  proved. Someone who leaves and comes back by a link starts afresh.
+  proved.
 - Sailing loses nothing of an unfinished game, not even a jotting, unless the player agreed to give
   up that island's game. That the page asks them first is only tested.
 - Handing in an answer counts the island as deciphered just when the game is won, and only once.
+
+**A second visit to an island starts afresh,** even after a loss, and a win on it counts as deciphered,
+once. That it starts afresh is only tested.
 
 These are only tested:
 
@@ -88,7 +107,7 @@ These are only tested:
   number in every grammar.
 - The next island counts in a different way, and a hundred in a row at one level don't repeat. To keep
   that true after island 99999, the numbers start over at the one whose grammar is due, and not at 1.
-- The test uses each of its island's twists. That's tried once for each grammar, and isn't guaranteed.
+- The test usually has each of its island's twists. That's tried for each grammar with one set of piles.
 - Hints, the count of ways that still fit, the keeper's other remarks, the marks that are shown at the
   end, links, saving, and two tabs at once.
 
@@ -101,6 +120,7 @@ It's in site/src. These files have the rules, with no vars or views:
 | grammar, language | How a number becomes signs, and signs become knots |
 | catalog, island | Which ways of counting there are, and which one an island has |
 | evidence, lesson | What some cords reveal, and which piles reveal everything |
+| advice | What the player is told about whether their cords are enough |
 | trial, game | The final test, and the course of a game |
 | fairness | What makes a test fair, for the proofs alone |
 | draft, journal | An unfinished answer, and all that's saved |

@@ -22,6 +22,14 @@ test "a trial has four different numbers, and uses each of its grammar's twists"
   }
 }
 
+test "avoiding the player's piles comes before using every twist" {
+  grammar = Island { level: :gentle, number: 120 }.grammar()
+  dozens = List.filled_by(10, i => Quantity(24 + 12 * i))
+  numbers = set_trial(grammar, dozens, 120).numbers()
+  expect numbers == [32, 29, 88, 149]
+  expect grammar.dozens == :counted and not is_shown_by(grammar, numbers, :dozen)
+}
+
 test "the last plain trial is left when a harvest or a total spoils each of the others" {
   last = Trial { barley: 21, millet: 42, rice: 63, total: 126 }
   expect plain_trial(List.filled_by(20, i => Quantity(22 + i))) == last

@@ -41,6 +41,28 @@ test "an island that's deciphered is counted once" {
   }
 }
 
+test "a second visit to a lost island starts afresh, and a win on it counts" {
+  tab = land_on(vamoni)
+  offer(tab, [19])
+  enter_storehouse(tab)
+  read_as(tab, 1, 2, 3)
+  for _ in 0..2 {
+    tie(tab, "bow")
+    tab.click("Show the keeper")
+  }
+
+  expect tab.is_visible("The cords kept their secret")
+  tab.visit("/?island=gentle-1")
+  tab.visit("/?island=fiendish-290")
+  expect tab.is_visible("10 offerings left")
+  enter_storehouse(tab)
+  read_as(tab, 29, 48, 69)
+  tie(tab, "diamond ring ring seed bow")
+  tab.click("Show the keeper")
+  tab.click("Sail on")
+  expect tab.texts(css(".levels small")) == ["1 deciphered"]
+}
+
 test "a shared link brings a friend to the same island, with a bare wall" {
   tab = land_on(vamoni)
   offer(tab, [47])
