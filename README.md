@@ -7,7 +7,8 @@ bundle several units into one knot, or save a knot for a dozen.
 1. **Offer** her up to ten piles of 1 to 150 grains, and watch her tie each one. A bar shows how many
    ways of counting still fit, the wall counts the knots that you haven't seen, and Hint suggests a
    revealing pile.
-2. **Guess** in your notebook what each knot means. Your guesses show beside the knots.
+2. **Guess** in your notebook what each knot means. Your guesses show beside the knots. Or state a
+   theory there, and the wall marks which cords it fits.
 3. **Go to the storehouse,** read the three harvests on an old record, and tie their missing total.
    You get two tries, and then she explains everything.
 
@@ -19,6 +20,34 @@ New island offers three levels, and Share copies a link to the same puzzle. The 
     stet release        # writes site/dist, to be served at the top of a site
 
 It's written in Stet, whose pages are experimental. It has only been tried in Chromium.
+
+## Your theory
+
+"Start a theory", in the notebook, opens the same choices on every island: two bases, which end is up,
+how places are shown, subtraction and dozens. Each knot in the notebook but the bead may have one of the
+meanings that those choices use. "Rub it out" removes the theory, and without one nothing below applies.
+
+- **Meanings.** No two knots share one, so giving a knot another's takes it from that one. A meaning that
+  the choices stop using is lost, and typed guesses stay. A knot for each place uses all four places,
+  whatever the bases, and bundles are used even if they're too large for the base.
+- **Its cords.** It ties as a keeper with those ways would, even if no island counts so, and a fourth place
+  with its own knot takes all that's left. A meaning with no knot is drawn as "?". A cord of over 16 knots
+  gives way to its length. "Try a number" ties any of 1 to 150 for free, and that number isn't saved.
+- **Marks.** A cord on the wall *fits* if the theory ties its pile exactly so. It *might fit* if giving
+  unused meanings to knots that have none would make that one cord fit, and otherwise it *doesn't fit*.
+  The notebook counts those that fit, and pressing a cord shows the theory's beside it.
+- **Chalk.** On the wall, a knot with a meaning is chalked with its worth, and any other with its typed
+  guess. If the theory has beads, those on her cord give the place of a one or a bundle, counting from the
+  theory's small end. Minus one is "−1" wherever it hangs, and a dozen is "12" or "×12". The theory's own
+  cords are chalked with its worths, even beside a "?".
+- **The storehouse.** The question before it ends by counting any cords that don't fit. The button, the
+  bar and Hint ignore the theory. Inside, it can still be edited against the wall, but "Try a number" is
+  gone, and the old record, the total and the basket show only typed guesses.
+- **The end.** The marks go, the chalk tells the truth, and the theory can't be changed. The explanation
+  counts the numbers that it ties as she does, where a "?" is a miss, and shows both cords for the first
+  miss. The theory's has no chalk, since that might be false.
+- **Saving.** It's saved with the notes, counts as unfinished work, and stays behind with its island. A
+  tab that hasn't heard of a voyage can't change the next island's theory. Older saves open without one.
 
 ## The rules, and how they're kept
 
