@@ -1,8 +1,12 @@
 import json
 import test_tabs { BrowserTab, css, open_blank_tab, wait }
 import ./catalog { Level }
+import ./choices { Choice }
+import ./grammar { Sign }
 import ./island { Island }
 import ./journal { Journal, storage_key }
+import ./language { Knot }
+import ./theory { Theory }
 
 // Here a bow is 1, a seed 5, a ring 20 and a diamond 100, with the largest at the top. A barrel
 // takes one away, and a tassel counts whole dozens.
@@ -23,6 +27,13 @@ pub fn one_island_of_each_kind() -> List<Island> {
   Level.all.flat_map(level => {
     List.filled_by(catalog.grammars_at(level).size, i => Island { level, number: i + 1 })
   })
+}
+
+pub fn theory_of(choices: [Choice], meanings: [(Knot, Sign)]) -> Theory {
+  var theory = Theory()
+  for choice in choices { theory.choose(choice) }
+  for (knot, meaning) in meanings { theory.give(knot, meaning) }
+  theory
 }
 
 pub fn numbers_in(text: Str) -> List<Int> {

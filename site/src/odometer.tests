@@ -27,6 +27,7 @@ pub fn reckon(grammar: Grammar, quantity: Int) -> Reckoning {
 fn add_a_grain(grammar: Grammar, edit digits: List<Int>) {
   for place in 0..digits.size {
     digits[place] += 1
+    if place == 3 and grammar.places == :own_signs { return }  // There's no knot for a fifth place.
     if digits[place] < [grammar.first_base, grammar.second_base][place % 2] { return }
     digits[place] = 0
   }

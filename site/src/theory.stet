@@ -1,0 +1,68 @@
+// A player's theory of how the keeper counts. Nothing here is given an island or a game, so all
+// that it works out comes from the theory and the cords that it's handed.
+import ./choices { Choice, Choices }
+import ./grammar { Quantity, Sign }
+import ./language { Knot }
+
+// A cord as a theory would tie it, from the top down. A meaning that has no knot is a none.
+pub type Sketch = List<Knot?>
+
+pub type Theory { pub readonly choices: Choices = Choices {}, knots: Map<Sign, Knot> = Map() }
+  // The choices use each meaning that has a knot, the bead has none, and no knot has two.
+  claim every meaning, knot in @knots { @choices.uses(meaning) and knot != :bead }
+  claim every a, first in @knots {
+    every b, second in @knots { a == b or first != second }
+  }
+
+pub fn Theory.new() -> Theory { Theory {} }
+
+pub fn Theory.knot(self, sign: Sign) -> Knot? {
+  if sign == :bead { Knot.bead } else { @knots.get(sign) }
+}
+
+pub fn Theory.meaning(self, knot: Knot) -> Sign? {
+  claim every sign: Sign { (result == sign) == (sign != :bead and @knot(sign) == knot) }
+
+  Sign.all.first_where(sign => @knots.get(sign) == knot)
+}
+
+pub fn Theory.choose(edit self, choice: Choice) {
+  // A meaning is lost just when the choices stop using it.
+  claim every sign: Sign {
+    @knot(sign) == if sign == :bead or @choices.uses(sign) { old @knot(sign) } else { none }
+  }
+
+  var choices = @choices
+  choices.make(choice)
+  @knots.retain((meaning, _) => choices.uses(meaning))
+  @choices = choices
+}
+
+// A meaning of none takes the knot's away.
+pub fn Theory.give(edit self, knot: Knot, meaning: Sign?) {
+  spec is_allowed = knot != :bead and if meaning is some(sign) { old @choices.uses(sign) }
+  claim @choices == old @choices
+  claim if not is_allowed { identical(self, old self) }
+
+  // Any knot that had this meaning loses it, and the others keep theirs.
+  claim every sign: Sign {
+    if is_allowed {
+      @knot(sign)
+        == if meaning == sign {
+          some(knot)
+        } else if old @knot(sign) == knot {
+          none
+        } else {
+          old @knot(sign)
+        }
+    }
+  }
+
+  if knot == :bead or (meaning is some(sign) and not @choices.uses(sign)) { return }
+  @knots.retain((_, other) => other != knot)
+  if meaning is some(sign) { @knots[sign] = knot }
+}
+
+pub fn Theory.tie(self, quantity: Quantity) -> Sketch {
+  @choices.grammar().spell(quantity).map(sign => @knot(sign))
+}
