@@ -3,7 +3,7 @@ import json { Json }
 import ./fairness { is_familiar }
 import ./grammar { Quantity }
 import ./island { Island }
-import ./language { Cord, Language, has_exactly_one_cord }
+import ./language { Cord, Knot, Language, has_exactly_one_cord }
 import ./lesson { lesson_for, most_offerings }
 import ./trial { Crop, Trial, set_trial }
 
@@ -64,6 +64,13 @@ pub fn Game.stage(self) -> Stage {
   if not @has_seen_trial { return :offering }
   if @attempts.any(answer => answer.is_right(@island.language(), @trial())) { return :won }
   if @attempts.size == most_attempts { :lost } else { :storehouse }
+}
+
+// The knots in the player's notebook. In the storehouse, the keeper lays out every knot that she uses.
+pub fn Game.knots_shown(self) -> List<Knot> {
+  language = @island.language()
+  if @has_seen_trial { return language.knots_in_use() }
+  Knot.all.filter(knot => @asked.any(pile => language.tie(pile).has(knot)))
 }
 
 pub fn Game.offer(edit self, pile: Quantity) -> Offer {

@@ -1,16 +1,19 @@
 // All that the browser keeps between visits.
 import json { Json }
+import ./choices { Choice }
 import ./draft { Draft }
 import ./game { Game, Offer }
-import ./grammar { Quantity }
+import ./grammar { Quantity, Sign }
 import ./island { Island }
 import ./language { Knot }
+import ./theory { Theory }
 
 pub const storage_key = "harvest-cords"
 
 pub type Journal {
   pub readonly game: Game,
   pub notes: Notes = Notes {},
+  pub readonly theory: Theory? = none,
   pub draft: Draft = Draft {},
   pub readonly deciphered: List<Island> = [],
 }
@@ -21,6 +24,9 @@ pub type Journal {
     old @game.stage() != :offering or @game.stage() == :offering
   }
   claim every method except [hand_in] { @deciphered == old @deciphered }
+  // A theory stays behind on its island, and nothing else changes it unless the player does.
+  claim every method { @game.island == old @game.island or @theory is none }
+  claim every method except [revise_theory, sail_to] { @theory == old @theory }
 
 pub Journal is Json
 
@@ -61,6 +67,29 @@ pub fn Journal.hand_in(edit self) {
 
   if @draft.answer() is some(answer) { @game.hand_in(answer) }
   if @game.stage() == :won and not @deciphered.has(@game.island) { @deciphered.push(@game.island) }
+}
+
+pub type Revision = start | choose(Choice) | give(Knot, meaning: Sign?) | rub_out
+
+// `shown` is the island that the player had in front of them. Another tab may have left it since,
+// or have ended the game, started it afresh, or started or rubbed out the theory.
+pub fn Journal.revise_theory(edit self, shown: Island, revision: Revision) {
+  claim self == Journal { ..old self, theory: @theory }
+  claim if shown != @game.island or @game.stage() is :won | :lost { @theory == old @theory }
+
+  // A theory is only lost by rubbing it out.
+  claim if old @theory is not none and revision != :rub_out { @theory is not none }
+  claim if old @theory is not none and revision == :start { @theory == old @theory }
+
+  if shown != @game.island or @game.stage() is :won | :lost { return }
+  match revision {
+    :start => if @theory is none { @theory = Theory() }
+    :choose(choice) => if edit @theory is some(theory) { theory.choose(choice) }
+    :give(knot, meaning) => if @game.knots_shown().has(knot) and edit @theory is some(theory) {
+      theory.give(knot, meaning)
+    }
+    :rub_out => @theory = none
+  }
 }
 
 // Whether the player would lose something by leaving.

@@ -1,5 +1,6 @@
 // A player's theory of how the keeper counts. Nothing here is given an island or a game, so all
 // that it works out comes from the theory and the cords that it's handed.
+import json { Json }
 import ./choices { Choice, Choices }
 import ./grammar { Quantity, Sign }
 import ./language { Knot }
@@ -13,6 +14,8 @@ pub type Theory { pub readonly choices: Choices = Choices {}, knots: Map<Sign, K
   claim every a, first in @knots {
     every b, second in @knots { a == b or first != second }
   }
+
+pub Theory is Json
 
 pub fn Theory.new() -> Theory { Theory {} }
 
