@@ -77,6 +77,25 @@ pub fn knots_listed(tab: BrowserTab, selector: Str) -> List<Text> {
 
 pub fn speech(tab: BrowserTab) -> Text { tab.texts(css(".speech")).join(" ") }
 
+// Picks an option in each of the theory's fields, by the words that the player sees.
+pub fn choose(tab: BrowserTab, picks: [(Str, Str)]) {
+  for (field, option) in picks { tab.type(field, option) }
+}
+
+pub fn give(tab: BrowserTab, meanings: [(Str, Str)]) {
+  for (knot, meaning) in meanings { tab.type("The {knot} in your theory", meaning) }
+}
+
+// This theory lacks her subtraction, and has no knot for the fourth place.
+pub fn theorize_on_namoni() -> BrowserTab {
+  tab = land_on(namoni)
+  offer(tab, [48, 4, 125])
+  tab.click("Start a theory")
+  choose(tab, [("First base", "5")])
+  give(tab, [("bow", "one"), ("tassel", "second place"), ("ring", "third place")])
+  tab
+}
+
 pub fn enter_storehouse(tab: BrowserTab) {
   tab.click("Go to the storehouse")
   tab.click("I’m ready")

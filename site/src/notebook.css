@@ -13,6 +13,9 @@ li {
   background: var(--timber);
 }
 
+.with-meanings li { display: grid; gap: 0.35rem; width: 8.2rem }
+.with-meanings li:not(.unseen) { align-content: start }
+
 label, .unseen { display: grid; gap: 0; place-content: center; justify-items: center }
 label small { color: var(--faded) }
 input { width: 100%; height: 1.9rem; min-height: 0; padding: 0; text-align: center }

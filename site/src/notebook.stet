@@ -2,20 +2,29 @@
 import ./knot_art { KnotIcon }
 import ./language { Knot }
 import ./session
+import ./theory_form { Meaning, TheoryForm }
 
 pub view Notebook() {
-  live seen = session.knots_in_use.filter(has_been_seen)
+  seen = session.knots_shown
 
   <section class="paper notebook" aria-label="Your notebook">
     <div>
       <h2>"Your notebook"</h2>
       <p>"Your guesses are chalked beside the knots."</p>
-      <ul>
-        for knot in @seen { <li><Guess knot={knot}/></li> }
-        for _ in @seen.size..session.knots_in_use.size {
+      <ul class.with-meanings={session.theory is not none}>
+        for knot in seen {
+          <li>
+            <Guess knot={knot}/>
+            if session.theory is some(theory) and knot != :bead {
+              <Meaning theory={theory} knot={knot}/>
+            }
+          </li>
+        }
+        for _ in seen.size..session.knots_in_use.size {
           <li class="unseen"><b aria-hidden="true">"?"</b><small>"not yet seen"</small></li>
         }
       </ul>
+      <TheoryForm/>
     </div>
     <textarea
       aria-label="Jottings"
@@ -24,12 +33,6 @@ pub view Notebook() {
       on.input={session.jot(value)}
     ></textarea>
   </section>
-}
-
-// In the storehouse, the keeper lays out every knot that she uses.
-fn has_been_seen(knot: Knot) -> Bool {
-  session.stage != :offering
-    or session.visit.asked.any(pile => session.language.tie(pile).has(knot))
 }
 
 view Guess(knot: Knot) {

@@ -3,10 +3,11 @@ import storage
 import extra/sortable
 import ./advice { Advice }
 import ./chalk { chalk }
+import ./choices { Choice }
 import ./game { Game, Offer }
 import ./grammar { Quantity }
 import ./island { Island, last_number }
-import ./journal { Journal, storage_key }
+import ./journal { Journal, Revision, storage_key }
 import ./language { Knot }
 import ./trial { Crop }
 
@@ -28,6 +29,7 @@ task keep_first_island {
 
 pub live visit = @saved.value.game
 pub live notes = @saved.value.notes
+pub live theory = @saved.value.theory
 pub live draft = @saved.value.draft
 pub live stage = @visit.stage()
 pub live deciphered = @saved.value.deciphered
@@ -35,6 +37,7 @@ pub live is_midway = @saved.value.is_midway()
 pub live language = @visit.island.language()
 pub live trial = @visit.trial()
 pub live knots_in_use = @language.knots_in_use()
+pub live knots_shown = @visit.knots_shown()
 pub live advice = Advice(@language.grammar, @visit.asked)
 
 pub fn labels(quantity: Quantity) -> List<Text> { chalk(@stage, @language, @notes, quantity) }
@@ -46,6 +49,13 @@ pub fn guess(knot: Knot, meaning: Str) {
 }
 
 pub fn jot(jottings: Str) { @saved.change(it => it.notes.jottings = jottings) }
+
+pub fn revise_theory(revision: Revision) {
+  shown = @visit.island
+  @saved.change(it => it.revise_theory(shown, revision))
+}
+
+pub fn choose(choice: Choice) { revise_theory(:choose(choice)) }
 
 pub fn enter_storehouse(shown: Game) { @saved.change(it => it.enter_storehouse(shown)) }
 

@@ -1,0 +1,14 @@
+.theory, #start-theory { margin-top: 0.8rem }
+.theory { padding-top: 0.6rem; border-top: 1px solid #8a715066 }
+
+header { display: flex; flex-wrap: wrap; gap: 0.2rem 0.7rem; align-items: center }
+h3 { margin: 0 auto 0 0; color: inherit; font-size: 1.1rem; outline: none }
+
+button { background: var(--timber); color: var(--paper) }
+button:hover:enabled { background: #4a362b }
+:is(button, .ways select):focus-visible { outline: 2px solid var(--ink); outline-offset: 2px }
+
+.ways { display: flex; flex-wrap: wrap; gap: 0.5rem; margin-top: 0.5rem }
+label { flex: 1 1 6.6rem; gap: 0.1rem; min-width: 0; color: inherit }
+.long { flex-basis: 14rem }
+select { width: 100%; min-width: 0 }

@@ -1,0 +1,114 @@
+// The part of the notebook where the player states a theory.
+import browser
+import ./choices { Choices, Layout, Top }
+import ./grammar { Base, Dozens, Reach, Sign }
+import ./journal { Revision }
+import ./language { Knot }
+import ./session
+import ./theory { Theory }
+
+pub view TheoryForm() {
+  if session.theory is some(theory) {
+    <section class="theory" aria-labelledby="theory">
+      <header>
+        <h3 id="theory" tabindex="-1">"Your theory"</h3>
+        <button on.click={begin_or_end(:rub_out)}>"Rub it out"</button>
+      </header>
+      <Ways choices={theory.choices}/>
+    </section>
+  } else {
+    <button id="start-theory" on.click={begin_or_end(:start)}>"Start a theory"</button>
+  }
+}
+
+// The button that was pressed goes away, so the focus moves to whatever takes its place.
+fn begin_or_end(revision: Revision) {
+  session.revise_theory(revision)
+  Window.focus(if session.theory is none { "start-theory" } else { "theory" })
+}
+
+view Ways(choices: Choices) {
+  <div class="ways">
+    <label>
+      "First base"
+      <select value={choices.first_base} on.change={session.choose(:first_base(value))}>
+        <Bases/>
+      </select>
+    </label>
+    <label>
+      "Second base"
+      <select value={choices.second_base} on.change={session.choose(:second_base(value))}>
+        <option value="">"the same"</option>
+        <Bases/>
+      </select>
+    </label>
+    <label class="long">
+      "At the top"
+      <select value={choices.top} on.change={session.choose(:top(value))}>
+        for top in Top.all { <option value={top.name}>"the {top.name} place"</option> }
+      </select>
+    </label>
+    <label class="long">
+      "Places"
+      <select value={choices.layout} on.change={session.choose(:layout(value))}>
+        for layout in Layout.all {
+          <option value={layout.name}>{name_layout(layout)}</option>
+        }
+      </select>
+    </label>
+    <label>
+      "Subtraction"
+      <select value={choices.reach} on.change={session.choose(:reach(value))}>
+        <option value="0">"none"</option>
+        for reach in 1..=3 { <option value={reach}>"up to {reach}"</option> }
+      </select>
+    </label>
+    <label>
+      "Dozens"
+      <select value={choices.dozens} on.change={session.choose(:dozens(value))}>
+        for dozens in Dozens.all {
+          <option value={dozens.name}>{name_dozens(dozens)}</option>
+        }
+      </select>
+    </label>
+  </div>
+}
+
+view Bases() {
+  for base in 2..=20 { <option value={base}>{base}</option> }
+}
+
+pub view Meaning(theory: Theory, knot: Knot) {
+  <select
+    aria-label="The {knot.name} in your theory"
+    value={theory.meaning(knot)}
+    on.change={session.revise_theory(:give(knot, value))}
+  >
+    <option value="">"no meaning"</option>
+    for meaning in Sign.all.filter(sign => theory.choices.uses(sign)) {
+      <option value={meaning.name}>{name_meaning(meaning)}</option>
+    }
+  </select>
+}
+
+fn name_layout(layout: Layout) -> Text {
+  match layout.places {
+    :own_signs => "a knot for each"
+    :beads => "beads"
+    :beads_and_bundles(size) => "beads with bundles of {size}"
+  }
+}
+
+table name_dozens(dozens: Dozens) -> Str {
+  :ordinary  => "none"
+  :set_aside => "set aside"
+  :counted   => "counted"
+}
+
+fn name_meaning(meaning: Sign) -> Text {
+  match meaning {
+    :second | :third | :fourth => "{meaning.name} place"
+    :debt => "minus one"
+    else => meaning.name
+  }
+}
