@@ -1,4 +1,4 @@
-import ./knot_art { KnotArt, Twine }
+import ./knot_art { KnotArt, Twine, UnknownKnot }
 import ./language { Knot }
 import ./runs { describe }
 
@@ -8,7 +8,7 @@ const gap_between_runs = 7
 const tail = 46
 
 // How far down the cord each knot sits.
-pub fn depths(cord: [Knot]) -> List<Int> {
+pub fn depths<T: Equal>(cord: [T]) -> List<Int> {
   // The knots hang in order, and none hides another.
   claim result.size == cord.size
   claim every i in 1..result.size { result[i] - result[i - 1] >= knot_spacing }
@@ -23,11 +23,16 @@ pub fn depths(cord: [Knot]) -> List<Int> {
   found
 }
 
-expect depths([:bow, :bow, :seed]) == [26, 53, 87]
+expect depths([Knot.bow, Knot.bow, Knot.seed]) == [26, 53, 87]
 
 // A hanging cord, with a label for each knot. If it's still being tied, only its first `knots_tied`
 // knots show.
 pub view CordArt(cord: [Knot], labels: [Text], knots_tied: Int? = none) {
+  <SketchArt cord={cord.map(knot => some(knot))} labels={labels} knots_tied={knots_tied}/>
+}
+
+// The same for a cord that may lack some of its knots, which are drawn as question marks.
+pub view SketchArt(cord: [Knot?], labels: [Text], knots_tied: Int? = none) {
   positions = depths(cord)
   end = (positions.last() else first_depth) + tail
 
@@ -36,7 +41,7 @@ pub view CordArt(cord: [Knot], labels: [Text], knots_tied: Int? = none) {
     <Twine path="M0 -4V{end}"/>
     for i, knot in cord[..knots_tied else cord.size] key i {
       <g transform="translate(0 {positions[i]})">
-        <KnotArt knot={knot}/>
+        if knot is some(known) { <KnotArt knot={known}/> } else { <UnknownKnot/> }
         if not labels[i].is_blank() { <text x="21" y="5">{labels[i]}</text> }
       </g>
     }

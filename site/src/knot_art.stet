@@ -49,6 +49,13 @@ pub view KnotArt(knot: Knot) {
   </g>
 }
 
+pub view UnknownKnot() {
+  <g data-knot="?">
+    <circle class="unknown" r="11"/>
+    <text y="5.5">"?"</text>
+  </g>
+}
+
 // A length of undyed cord.
 pub view Twine(path: Str) {
   <path class="edge" d={path}/>

@@ -1,11 +1,12 @@
 // The part of the notebook where the player states a theory.
 import browser
 import ./choices { Choices, Layout, Top }
-import ./grammar { Base, Dozens, Reach, Sign }
+import ./grammar { Dozens, Quantity, Sign, largest }
 import ./journal { Revision }
 import ./language { Knot }
 import ./session
 import ./theory { Theory }
+import ./theory_cord { TheoryCord }
 
 pub view TheoryForm() {
   if session.theory is some(theory) {
@@ -15,6 +16,7 @@ pub view TheoryForm() {
         <button on.click={begin_or_end(:rub_out)}>"Rub it out"</button>
       </header>
       <Ways choices={theory.choices}/>
+      if session.stage == :offering { <TryANumber theory={theory}/> }
     </section>
   } else {
     <button id="start-theory" on.click={begin_or_end(:start)}>"Start a theory"</button>
@@ -76,6 +78,24 @@ view Ways(choices: Choices) {
 
 view Bases() {
   for base in 2..=20 { <option value={base}>{base}</option> }
+}
+
+view TryANumber(theory: Theory) {
+  var tried: Quantity? = none
+
+  <div class="try">
+    <label>
+      "Try a number"
+      <input type="number" min="1" max={largest} aria-describedby="try-range" value={edit @tried}/>
+    </label>
+    <small id="try-range">"Any whole number from 1 to {largest}, for free."</small>
+    <div class="tried" role="status">
+      if @tried is some(quantity) {
+        <b class="tag">{quantity}</b>
+        <TheoryCord theory={theory} quantity={quantity}/>
+      }
+    </div>
+  </div>
 }
 
 pub view Meaning(theory: Theory, knot: Knot) {
