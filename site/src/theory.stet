@@ -69,3 +69,7 @@ pub fn Theory.give(edit self, knot: Knot, meaning: Sign?) {
 pub fn Theory.tie(self, quantity: Quantity) -> Sketch {
   @choices.grammar().spell(quantity).map(sign => @knot(sign))
 }
+
+pub fn Theory.fits(self, quantity: Quantity, cord: [Knot]) -> Bool {
+  @tie(quantity) == cord.map(knot => some(knot))
+}

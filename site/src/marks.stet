@@ -1,0 +1,53 @@
+// How a theory fares against the cords on the wall.
+import ./game { Stage }
+import ./grammar { Quantity }
+import ./language { Knot, Language }
+import ./theory { Theory }
+
+pub table Mark | words: Str {
+  fits         | "fits"
+  might_fit    | "might fit"
+  does_not_fit | "doesn’t fit"
+}
+
+pub fn mark(theory: Theory, pile: Quantity, cord: [Knot]) -> Mark {
+  if theory.fits(pile, cord) { return :fits }
+  if fill_in(theory, pile, cord).fits(pile, cord) { :might_fit } else { :does_not_fit }
+}
+
+// Where the theory's cord has a "?", only the knot that hangs there on hers could take that
+// meaning.
+fn fill_in(theory: Theory, pile: Quantity, cord: [Knot]) -> Theory {
+  var filled = theory
+  for i, sign in theory.choices.grammar().spell(pile) {
+    if cord.get(i) is some(knot) and filled.knot(sign) is none and filled.meaning(knot) is none {
+      filled.give(knot, sign)
+    }
+  }
+
+  filled
+}
+
+// A mark for each pile, or none at all if there's no theory or the game is over.
+pub fn mark_wall(
+  stage: Stage,
+  language: Language,
+  theory: Theory?,
+  piles: [Quantity],
+) -> List<Mark> {
+  if stage is :won | :lost { return [] }
+  stated = theory else return []
+  piles.map(pile => mark(stated, pile, language.tie(pile)))
+}
+
+pub fn in_the_notebook(marks: [Mark]) -> Text {
+  if marks.is_empty() { return "" }
+  fitting = marks.count(found => found == :fits)
+  "Your theory fits {fitting} of {marks.size.with_noun("cord", "cords")}."
+}
+
+// What's added to the question before the storehouse.
+pub fn before_going(marks: [Mark]) -> List<Text> {
+  misfits = marks.count(found => found == :does_not_fit)
+  if misfits == 0 { [] } else { ["Your theory doesn’t fit {misfits} of your cords."] }
+}
