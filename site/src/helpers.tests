@@ -96,6 +96,43 @@ pub fn theorize_on_namoni() -> BrowserTab {
   tab
 }
 
+// This is right but for its subtraction, which reaches one too far.
+pub fn theorize_on_vamoni() -> BrowserTab {
+  tab = land_on(vamoni)
+  offer(tab, [1, 5, 4, 12, 20, 100, 19, 24])
+  tab.click("Start a theory")
+  choose(tab, [("First base", "5"), ("Second base", "4")])
+  choose(tab, [("Subtraction", "up to 2"), ("Dozens", "counted")])
+  give(tab, [("bow", "one"), ("seed", "second place"), ("ring", "third place")])
+  give(tab, [("diamond", "fourth place"), ("barrel", "minus one"), ("tassel", "dozen")])
+  tab.type("Meaning of the ring", "big")
+  tab
+}
+
+// This is right but for its subtraction, which falls one short.
+pub fn theorize_on_rukahi() -> BrowserTab {
+  tab = land_on(rukahi)
+  offer(tab, [1, 5, 9, 10, 12, 38, 73, 149])
+  tab.click("Start a theory")
+  choose(tab, [("Second base", "6"), ("At the top", "the smallest place")])
+  choose(tab, [("Places", "beads with bundles of 5"), ("Subtraction", "up to 1")])
+  choose(tab, [("Dozens", "set aside")])
+  give(tab, [("bow", "one"), ("seed", "bundle"), ("ring", "minus one"), ("clover", "dozen")])
+  tab
+}
+
+pub fn is_lit(tab: BrowserTab) -> Bool {
+  tab.texts(css(".wall button.primary")) == ["Go to the storehouse"]
+}
+
+// Opens the question before the storehouse, reads it, and says "Not yet".
+pub fn question(tab: BrowserTab) -> Text {
+  tab.click("Go to the storehouse")
+  words = tab.texts(css("dialog p")).join(" ")
+  tab.click("Not yet")
+  words
+}
+
 pub fn enter_storehouse(tab: BrowserTab) {
   tab.click("Go to the storehouse")
   tab.click("I’m ready")

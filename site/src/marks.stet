@@ -28,7 +28,7 @@ fn fill_in(theory: Theory, pile: Quantity, cord: [Knot]) -> Theory {
   filled
 }
 
-// A mark for each pile, or none at all if there's no theory or the game is over.
+// A mark for each pile in turn, or none at all if there's no theory or the game is over.
 pub fn mark_wall(
   stage: Stage,
   language: Language,

@@ -9,6 +9,7 @@ import ./grammar { Quantity }
 import ./island { Island, last_number }
 import ./journal { Journal, Revision, storage_key }
 import ./language { Knot }
+import ./marks { Mark, mark_wall }
 import ./trial { Crop }
 
 // A save that can't be read may be a newer build's, so it's left alone until the player makes a
@@ -39,8 +40,11 @@ pub live trial = @visit.trial()
 pub live knots_in_use = @language.knots_in_use()
 pub live knots_shown = @visit.knots_shown()
 pub live advice = Advice(@language.grammar, @visit.asked)
+pub live marks = mark_wall(@stage, @language, @theory, @visit.asked)
 
 pub fn labels(quantity: Quantity) -> List<Text> { chalk(@stage, @language, @notes, quantity) }
+
+pub fn mark_of(pile: Quantity) -> Mark? { @marks.get(try @visit.asked.find(pile)) }
 
 pub fn offer(pile: Quantity) -> Offer { @saved.change(it => it.offer(pile)) }
 

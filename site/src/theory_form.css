@@ -2,7 +2,8 @@
 .theory { padding-top: 0.6rem; border-top: 1px solid #8a715066 }
 
 header { display: flex; flex-wrap: wrap; gap: 0.2rem 0.7rem; align-items: center }
-h3 { margin: 0 auto 0 0; color: inherit; font-size: 1.1rem; outline: none }
+h3 { margin: 0; color: inherit; font-size: 1.1rem; outline: none }
+p { flex: 1 1 auto; margin: 0 }
 
 button { background: var(--timber); color: var(--paper) }
 button:hover:enabled { background: #4a362b }

@@ -4,6 +4,7 @@ import ./choices { Choices, Layout, Top }
 import ./grammar { Dozens, Quantity, Sign, largest }
 import ./journal { Revision }
 import ./language { Knot }
+import ./marks { in_the_notebook }
 import ./session
 import ./theory { Theory }
 import ./theory_cord { TheoryCord }
@@ -13,6 +14,7 @@ pub view TheoryForm() {
     <section class="theory" aria-labelledby="theory">
       <header>
         <h3 id="theory" tabindex="-1">"Your theory"</h3>
+        <p role="status">{in_the_notebook(session.marks)}</p>
         <button on.click={begin_or_end(:rub_out)}>"Rub it out"</button>
       </header>
       <Ways choices={theory.choices}/>

@@ -1,9 +1,14 @@
 // The wall where the keeper hangs her cords.
+import icons { Icon }
 import widgets/dialog
 import ./catalog
 import ./cord_art { CordArt }
+import ./grammar { Quantity }
 import ./lesson { most_offerings }
+import ./marks { Mark }
 import ./session
+import ./theory { Theory }
+import ./theory_cord { SideBySide }
 import ./tying
 
 pub view Wall() {
@@ -18,14 +23,13 @@ pub view Wall() {
     </header>
     <ol class="pegs">
       for pile in if @is_sorted { asked.sorted() } else { asked } {
-        knots_tied: Int? = if tying.pile_in_hand == pile { tying.knots_tied } else { none }
         <li>
-          <b class="tag">{pile}</b>
-          <CordArt
-            cord={session.language.tie(pile)}
-            labels={session.labels(pile)}
-            knots_tied={knots_tied}
-          />
+          if session.theory is some(theory) and session.mark_of(pile) is some(mark) {
+            <MarkedCord pile={pile} theory={theory} mark={mark}/>
+          } else {
+            <b class="tag">{pile}</b>
+            <HerCord pile={pile}/>
+          }
         </li>
       }
       for _ in asked.size..most_offerings { <li class="free" aria-hidden="true"></li> }
@@ -51,12 +55,42 @@ pub view Wall() {
   </section>
 }
 
+view HerCord(pile: Quantity) {
+  knots_tied: Int? = if tying.pile_in_hand == pile { tying.knots_tied } else { none }
+
+  <CordArt cord={session.language.tie(pile)} labels={session.labels(pile)} knots_tied={knots_tied}/>
+}
+
+// The comparison belongs to its cord, so it goes if another tab takes the cord or the theory away.
+view MarkedCord(pile: Quantity, theory: Theory, mark: Mark) {
+  var is_comparing = false
+
+  icon = match mark {
+    :fits => icons.check
+    :might_fit => icons.ellipsis
+    :does_not_fit => icons.x
+  }
+
+  <button class="plain marked" aria-haspopup="dialog" on.click={@is_comparing = true}>
+    <b class="tag">{pile}</b>
+    <span class="fit" data-mark={mark.name}><Icon name={icon}/>{mark.words}</span>
+    <HerCord pile={pile}/>
+  </button>
+  if @is_comparing {
+    <dialog.Dialog class="comparison" aria-labelledby="comparison" on.close={@is_comparing = false}>
+      <h2 id="comparison" tabindex="-1" autofocus>"Her cord for {pile} {mark.words}"</h2>
+      <SideBySide theory={theory} quantity={pile}/>
+      <footer><button on.click={@is_comparing = false}>"Back to the cords"</button></footer>
+    </dialog.Dialog>
+  }
+}
+
 fn go_to_storehouse() {
   shown = session.visit
   if session.advice.before_going() is some(sentences) {
     is_ready = await dialog.confirm(
       "Go to the storehouse?",
-      detail: sentences.join(" "),
+      detail: (sentences + marks.before_going(session.marks)).join(" "),
       accept: "I’m ready",
       decline: "Not yet",
     )

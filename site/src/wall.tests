@@ -1,25 +1,15 @@
 import json
 import test_tabs { BrowserTab, css, open_tab }
 import ./grammar { Quantity }
-import ./helpers { enter_storehouse, land_on, namoni, nirimo, offer, read_as, speech, tie, vamoni }
+import ./helpers {
+  enter_storehouse, is_lit, land_on, namoni, nirimo, offer, question, read_as, speech, tie, vamoni,
+}
 import ./island { Island }
 import ./journal { Journal, storage_key }
 
 with test_tabs
 
-fn is_lit(tab: BrowserTab) -> Bool {
-  tab.texts(css(".wall button.primary")) == ["Go to the storehouse"]
-}
-
 fn wall_says(tab: BrowserTab) -> Text { tab.texts(css(".doubt p")).join(" ") }
-
-// Opens the question before the storehouse, reads it, and says "Not yet".
-fn question(tab: BrowserTab) -> Text {
-  tab.click("Go to the storehouse")
-  words = tab.texts(css("dialog p")).join(" ")
-  tab.click("Not yet")
-  words
-}
 
 const gives_up = "That starts the final test, and gives up your"
 const warning = "The test may use something that your cords don’t show."
