@@ -1,26 +1,57 @@
-// What's chalked beside each knot of a cord: the player's guesses, and at the end, the truth.
+// What's chalked beside each knot of a cord: what the player thinks, and at the end, the truth.
 import ./game { Stage }
 import ./grammar { Quantity }
 import ./journal { Notes }
-import ./language { Language }
-import ./secrets { gloss }
+import ./language { Knot, Language }
+import ./secrets { gloss, gloss_sign }
+import ./theory { Theory }
 
-pub fn chalk(stage: Stage, language: Language, notes: Notes, quantity: Quantity) -> List<Text> {
+// Only the piles on the wall are chalked by the theory, or it would read the test for the player.
+pub fn chalk(
+  stage: Stage,
+  language: Language,
+  notes: Notes,
+  theory: Theory?,
+  wall: [Quantity],
+  quantity: Quantity,
+) -> List<Text> {
   spec cord = language.tie(quantity)
-  claim if stage is :offering | :storehouse {
+  claim if stage is :offering | :storehouse and (theory is none or not wall.has(quantity)) {
     result.size == cord.size and every i, knot in cord { result[i] == notes.guess(knot) }
   }
 
   claim if stage is :won | :lost { result == gloss(language.grammar, quantity) }
 
   if stage is :won | :lost { return gloss(language.grammar, quantity) }
+  if theory is some(stated) and wall.has(quantity) {
+    return by_theory(stated, notes, language.tie(quantity))
+  }
+
   language.tie(quantity).map(knot => notes.guess(knot))
 }
 
-// While there's still a try to use, the chalk tells the player nothing that they didn't write.
-pub proof fn gives_nothing_away(stage: Stage, language: Language, notes: Notes, harvest: Quantity) {
-  require stage != :won and stage != :lost
-  claim every label in chalk(stage, language, notes, harvest) {
+fn by_theory(theory: Theory, notes: Notes, cord: [Knot]) -> List<Text> {
+  grammar = theory.choices.grammar()
+  List.filled_by(cord.size, i => {
+    meaning = theory.meaning(cord[i]) else return notes.guess(cord[i])
+    smaller = if grammar.is_largest_first { cord[i + 1..] } else { cord[..i] }
+    place = if grammar.places == :own_signs { 0 } else { smaller.count(knot => knot == :bead) }
+    gloss_sign(grammar, meaning, place)
+  })
+}
+
+// While there's still a try to use, the chalk tells the player nothing that they didn't write,
+// unless it's their own theory's, on the wall.
+pub proof fn gives_nothing_away(
+  stage: Stage,
+  language: Language,
+  notes: Notes,
+  theory: Theory?,
+  wall: [Quantity],
+  harvest: Quantity,
+) {
+  require stage != :won and stage != :lost and (theory is none or not wall.has(harvest))
+  claim every label in chalk(stage, language, notes, theory, wall, harvest) {
     label == "" or any _, guess in notes.guesses { label == guess }
   }
 }

@@ -1,5 +1,8 @@
 import test_tabs { BrowserTab, css }
-import ./helpers { enter_storehouse, knots_in, land_on, numbers_in, offer, read_as, tie, vamoni }
+import ./helpers {
+  choose, enter_storehouse, give, knots_in, land_on, numbers_in, offer, read_as, theorize_on_namoni,
+  theorize_on_rukahi, theorize_on_vamoni, tie, vamoni,
+}
 
 with test_tabs
 
@@ -76,4 +79,55 @@ test "after a win or a loss, each knot's true worth takes the place of the guess
   expect chalked(tab, ".old-record > :nth-child(1)") == "ring=20 seed=5 seed=5 barrel=−1"
   expect chalked(tab, ".old-record > :nth-child(4)") == "diamond=100 ring=20 ring=20 seed=5 bow=1"
   expect chalked(tab, "[aria-label='Your cords']") == "diamond=100 ring=20 seed=5 bow=1 bow=1"
+}
+
+fn on_peg(tab: BrowserTab, peg: Int) -> Text {
+  chalked(tab, "[aria-label='Your cords'] .pegs > :nth-child({peg})")
+}
+
+test "on the wall a knot with a meaning is chalked with its worth, and any other with its guess" {
+  tab = theorize_on_namoni()
+  for knot in ["tassel", "diamond"] { tab.type("Meaning of the {knot}", "odd") }
+  expect on_peg(tab, 1) == "ring=25 {"tassel=5 ".repeat(4)}bow=1 bow=1 bow=1"
+  expect on_peg(tab, 2) == "tassel=5 diamond=odd" and on_peg(tab, 3) == "barrel="
+  tab.click("Rub it out")
+  expect on_peg(tab, 2) == "tassel=odd diamond=odd"
+}
+
+test "the beads on her cord give a knot its place, by the theory's bases" {
+  tab = theorize_on_rukahi()
+  expect on_peg(tab, 8) == "clover=12 bow=1 bow=1 seed=5 bead= bow=10 bead= bow=60 bow=60"
+  choose(tab, [("Second base", "the same")])
+  expect on_peg(tab, 7) == "clover=12 bow=1 bead= bead= bow=100"
+}
+
+test "places count from the theory's small end, and change neither a dozen nor a minus one" {
+  tab = theorize_on_rukahi()
+  choose(tab, [("At the top", "the largest place")])
+  tab.type("Meaning of the bead", "gap")
+  expect on_peg(tab, 8) == "clover=12 bow=60 bow=60 seed=300 bead=gap bow=10 bead=gap bow=1 bow=1"
+  expect on_peg(tab, 3) == "ring=−1 bead=gap bow=1"
+}
+
+test "a theory without beads takes no notice of hers" {
+  tab = theorize_on_rukahi()
+  choose(tab, [("Places", "a knot for each")])
+  give(tab, [("seed", "third place")])
+  expect on_peg(tab, 8) == "clover=12 bow=1 bow=1 seed=60 bead= bow=1 bead= bow=1 bow=1"
+}
+
+test "even a theory that's right does nothing for the old record, the total or the basket" {
+  tab = theorize_on_vamoni()
+  enter_storehouse(tab)
+  tie(tab, "diamond ring")
+  choose(tab, [("Subtraction", each("up to 1", "up to 2"))])
+  expect on_peg(tab, 7) == "ring=20 barrel=−1" and on_peg(tab, 8) == "bow=1 bow=1 tassel=×12"
+  expect chalked(tab, ".old-record > :nth-child(1)") == "ring=big seed= seed= barrel="
+  expect tab.texts(css(".storehouse text")) == ["big", "big", "big", "big"]
+  expect tab.texts(css(".basket small")) == ["seed", "barrel", "big", "bow", "diamond", "tassel"]
+  expect not numbers_in(all_that_shows(tab)).any(number => number is 29 | 48 | 69 | 146)
+
+  with_theory = tab.texts(css(".storehouse"))
+  tab.click("Rub it out")
+  expect tab.texts(css(".storehouse")) == with_theory
 }

@@ -10,7 +10,10 @@ pub view Notebook() {
   <section class="paper notebook" aria-label="Your notebook">
     <div>
       <h2>"Your notebook"</h2>
-      <p>"Your guesses are chalked beside the knots."</p>
+      <p>
+        "Your guesses are chalked beside the knots."
+        if session.theory is not none { " On the wall, a meaning takes the place of a guess." }
+      </p>
       <ul class.with-meanings={session.theory is not none}>
         for knot in seen {
           <li>

@@ -12,16 +12,21 @@ pub fn gloss(grammar: Grammar, quantity: Quantity) -> List<Text> {
   var labels = List<Text>(), place = 0
   for sign in signs {
     if sign == :bead { place += 1 }
-    labels.push(match sign {
-      :bead => ""
-      :debt => "−1"
-      :dozen if grammar.dozens == :counted => "×{dozen}"
-      else => "{grammar.worth(sign) * place_worth(grammar, place)}"
-    })
+    labels.push(gloss_sign(grammar, sign, place))
   }
 
   if grammar.is_largest_first { labels.reverse() }
   labels
+}
+
+// `place` is the number of beads between the sign and the small end of its cord.
+pub fn gloss_sign(grammar: Grammar, sign: Sign, place: Int) -> Text {
+  match sign {
+    :bead => ""
+    :debt => "−1"
+    :dozen => if grammar.dozens == :counted { "×{dozen}" } else { "{dozen}" }
+    else => "{grammar.worth(sign) * place_worth(grammar, place)}"
+  }
 }
 
 fn place_worth(grammar: Grammar, place: Int) -> Int {

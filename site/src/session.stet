@@ -42,7 +42,9 @@ pub live knots_shown = @visit.knots_shown()
 pub live advice = Advice(@language.grammar, @visit.asked)
 pub live marks = mark_wall(@stage, @language, @theory, @visit.asked)
 
-pub fn labels(quantity: Quantity) -> List<Text> { chalk(@stage, @language, @notes, quantity) }
+pub fn labels(quantity: Quantity) -> List<Text> {
+  chalk(@stage, @language, @notes, @theory, @visit.asked, quantity)
+}
 
 pub fn mark_of(pile: Quantity) -> Mark? { @marks.get(try @visit.asked.find(pile)) }
 
