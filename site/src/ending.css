@@ -24,3 +24,12 @@ ul {
 
 ul li { display: flex; gap: 0.7rem; align-items: center; margin: 0; line-height: 1.2 }
 ul :global(.knot-icon) { border-radius: 8px; background: var(--timber) }
+
+.reckoning {
+  display: grid;
+  gap: 0.6rem;
+  justify-items: start;
+  margin-top: 0.7rem;
+  padding-top: 0.3rem;
+  border-top: 1px solid #8a715066;
+}

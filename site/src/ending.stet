@@ -5,8 +5,11 @@ import ./grammar { Quantity }
 import ./keeper_art { Portrait }
 import ./knot_art { KnotIcon }
 import ./lesson { lesson_for }
+import ./marks { at_the_end, misses }
 import ./secrets { explain_knots, explain_places }
 import ./session
+import ./theory { Theory }
+import ./theory_cord { SideBySide }
 import ./trial { Crop }
 import ./verdict { find_fault }
 
@@ -88,5 +91,15 @@ pub view Secrets() {
     </ul>
     piles = lesson_for(grammar).sorted().map(pile => "{pile}")
     <p>"These piles are enough to give it all away: " <b>{piles.join(", ")}</b> "."</p>
+    if session.theory is some(theory) { <Reckoning theory={theory}/> }
   </section>
+}
+
+view Reckoning(theory: Theory) {
+  missed = misses(theory, session.language)
+
+  <div class="reckoning">
+    <p>{at_the_end(missed)}</p>
+    if missed.first() is some(first) { <SideBySide theory={theory} quantity={first}/> }
+  </div>
 }

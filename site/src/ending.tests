@@ -1,6 +1,7 @@
-import test_tabs { css }
+import test_tabs { BrowserTab, css }
 import ./helpers {
-  enter_storehouse, knots_in, land_on, offer, read_as, rukahi, speech, tie, vamoni,
+  choose, enter_storehouse, knots_in, land_on, lose, offer, read_as, rukahi, speech,
+  theorize_on_namoni, theorize_on_vamoni, tie, vamoni,
 }
 
 with test_tabs
@@ -99,4 +100,46 @@ test "the marks are for the last try, and any one that's missed loses the game" 
   expect has_won or not speech(tab).contains("You misread all three")
   expect tab.texts(css("#outcome"))
     == [if has_won { "The record is whole again" } else { "The cords kept their secret" }]
+}
+
+fn reckoning(tab: BrowserTab) -> List<Text> { tab.texts(css(".secrets p"))[2..] }
+
+test "after a win the theory is tried on every number, as it stood at the last" {
+  tab = theorize_on_vamoni()
+  enter_storehouse(tab)
+  is_mended = each(false, true)
+  if is_mended { choose(tab, [("Subtraction", "up to 1")]) }
+  read_as(tab, 29, 48, 69)
+  tie(tab, "diamond ring ring seed bow")
+  tab.click("Show the keeper")
+  expect tab.is_visible("The record is whole again")
+  if is_mended {
+    expect reckoning(tab) == ["Your theory ties all 150 numbers as she does."]
+    expect tab.count(css(".secrets .cord")) == 0
+  } else {
+    expect reckoning(tab)
+      == ["Your theory ties 120 of the 150 numbers as she does. The first that it misses is 3."]
+    expect knots_in(tab, ".hers") == "bow bow bow"
+    expect knots_in(tab, ".yours") == "seed barrel barrel"
+  }
+}
+
+test "after a loss a question mark is a miss, the marks go, and the chalk tells the truth" {
+  tab = theorize_on_namoni()
+  enter_storehouse(tab)
+  lose(tab)
+  expect reckoning(tab)
+    == ["Your theory ties 99 of the 150 numbers as she does. The first that it misses is 4."]
+  expect knots_in(tab, ".hers") == "tassel diamond" and knots_in(tab, ".yours") == "bow bow bow bow"
+  expect tab.texts(css(".secrets text")) == ["5", "−1"]
+  expect tab.count(css(".fit")) == 0 and tab.count(css(".pegs button")) == 0
+  expect tab.texts(css("[aria-label='Your cords'] text")).join(" ") == "25 5 5 5 5 1 1 1 5 −1 125"
+}
+
+test "with the theory rubbed out, the ending says nothing of it" {
+  tab = theorize_on_namoni()
+  enter_storehouse(tab)
+  tab.click("Rub it out")
+  lose(tab)
+  expect reckoning(tab) == [] and tab.count(css(".secrets .cord")) == 0
 }

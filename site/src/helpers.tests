@@ -144,6 +144,14 @@ pub fn read_as(tab: BrowserTab, barley: Int, millet: Int, rice: Int) {
   tab.type("Rice", "{rice}")
 }
 
+pub fn lose(tab: BrowserTab) {
+  read_as(tab, 1, 2, 3)
+  for _ in 0..2 {
+    tab.click(css(".basket > :first-child"))
+    tab.click("Show the keeper")
+  }
+}
+
 pub fn tie(tab: BrowserTab, knots: Str) {
   for knot in knots.words() { tab.click("Tie the {knot}") }
 }

@@ -1,6 +1,6 @@
-// How a theory fares against the cords on the wall.
+// How a theory fares against the cords on the wall, and at the end, against all of hers.
 import ./game { Stage }
-import ./grammar { Quantity }
+import ./grammar { Quantity, largest, quantities }
 import ./language { Knot, Language }
 import ./theory { Theory }
 
@@ -50,4 +50,15 @@ pub fn in_the_notebook(marks: [Mark]) -> Text {
 pub fn before_going(marks: [Mark]) -> List<Text> {
   misfits = marks.count(found => found == :does_not_fit)
   if misfits == 0 { [] } else { ["Your theory doesn’t fit {misfits} of your cords."] }
+}
+
+// The numbers that the theory doesn't tie as she does, from the smallest up.
+pub fn misses(theory: Theory, language: Language) -> List<Quantity> {
+  quantities().filter(quantity => not theory.fits(quantity, language.tie(quantity)))
+}
+
+pub fn at_the_end(missed: [Quantity]) -> Text {
+  first = missed.first() else return "Your theory ties all {largest} numbers as she does."
+  "Your theory ties {largest - missed.size} of the {largest} numbers as she does. "
+    + "The first that it misses is {first}."
 }

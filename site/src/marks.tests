@@ -1,6 +1,7 @@
-import ./choices { Choice, Choices }
+import ./choices { Choice, Layout }
 import ./grammar { Sign }
-import ./helpers { theory_of }
+import ./helpers { one_island_of_each_kind, theory_of }
+import ./journal { Journal }
 import ./odometer { spell_slowly }
 
 test "an unused meaning goes to one knot, and that knot gets no other" {
@@ -79,4 +80,31 @@ test "a cord that might fit counts neither for a theory nor against it" {
   expect in_the_notebook(marks) == "Your theory fits 1 of 4 cords."
   expect before_going(marks) == ["Your theory doesn’t fit 2 of your cords."]
   expect before_going([:might_fit]) == []
+}
+
+test "on every kind of island, a player can reach a theory that misses nothing" {
+  set_time_limit(2m)
+  for island in one_island_of_each_kind() {
+    language = island.language()
+    hers = language.grammar
+    layout = Layout.all.first_where(it => it.places == hers.places) else panic("it can be chosen")
+    choices: List<Choice> = [
+      :first_base(hers.first_base),
+      :second_base(hers.second_base),
+      :top(if hers.is_largest_first { :largest } else { :smallest }),
+      :layout(layout),
+      :reach(hers.reach),
+      :dozens(hers.dozens),
+    ]
+
+    var journal = Journal(island)
+    journal.enter_storehouse(journal.game)
+    journal.revise_theory(island, :start)
+    for choice in choices { journal.revise_theory(island, :choose(choice)) }
+    for sign in Sign.all {
+      journal.revise_theory(island, :give(language.knot(sign), sign))
+    }
+
+    expect journal.theory is some(theory) and misses(theory, language) == []
+  }
 }

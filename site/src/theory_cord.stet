@@ -9,10 +9,17 @@ import ./theory { Theory }
 pub view TheoryCord(theory: Theory, quantity: Quantity) {
   sketch = theory.tie(quantity)
 
+  // Once the game is over, chalk tells the truth, and the theory's might not.
+  labels: List<Text> = if session.stage is :won | :lost {
+    sketch.map(_ => "")
+  } else {
+    gloss(theory.choices.grammar(), quantity)
+  }
+
   if sketch.size > most_knots {
     <p>"Your theory needs {sketch.size} knots for this."</p>
   } else {
-    <SketchArt cord={sketch} labels={gloss(theory.choices.grammar(), quantity)}/>
+    <SketchArt cord={sketch} labels={labels}/>
   }
 }
 
