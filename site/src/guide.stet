@@ -24,6 +24,8 @@ pub view Guide(on.close) {
     <div class="examples"><WaysToShowPlaces/></div>
     <h3>"She adds at least one of these twists"</h3>
     <div class="examples"><Twists/></div>
+    <h3>"Try a theory against the wall"</h3>
+    <Theories/>
     <footer><button class="primary" on.click={on.close()}>"Back to the cords"</button></footer>
   </dialog.Dialog>
 }
@@ -54,6 +56,28 @@ view Twists() {
   <Example title="A knot for a dozen" grammar={Grammar { ..fives, dozens: :counted }} quantity={24}>
     "Some count whole dozens with it. Others set aside the first twelve of any pile."
   </Example>
+}
+
+view Theories() {
+  <p>
+    "Press “Start a theory” in your notebook, choose how you think she counts, and give her knots "
+    "their meanings. The wall is then chalked by your theory, and each cord gets a mark."
+  </p>
+  <ul>
+    <li>"It " <b>"fits"</b> " if your theory ties its pile exactly so."</li>
+    <li>
+      "It " <b>"might fit"</b> " if giving unused meanings to knots that have none would do it."
+    </li>
+    <li>"Otherwise it " <b>"doesn’t fit"</b> "."</li>
+  </ul>
+  <p>
+    "Press a cord to see yours beside it, or use “Try a number” to tie any other for free. A “?” is "
+    "a meaning that has no knot yet. A theory can fit every cord on the wall and still be wrong."
+  </p>
+  <p>
+    "In the storehouse you can still change it, but it won’t read or tie the test for you. At the "
+    "end, it’s tried on all {largest} numbers. “Rub it out” removes it."
+  </p>
 }
 
 view Example(title: Str, grammar: Grammar, quantity: Quantity, children: view()) {

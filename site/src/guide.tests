@@ -8,3 +8,12 @@ test "the guide's examples show what their captions say" with test_tabs {
   tab.click("Back to the cords")
   expect tab.count(css("figure")) == 0
 }
+
+test "the guide explains a theory's controls and marks" with test_tabs {
+  tab = open_tab("/")
+  tab.click("How to play")
+  expect tab.texts(css(".guide ul b")) == ["fits", "might fit", "doesn’t fit"]
+  for control in ["Start a theory", "Try a number", "Rub it out"] {
+    expect tab.has_text(css(".guide"), control)
+  }
+}
