@@ -6,6 +6,7 @@ const first_depth = 26
 const knot_spacing = 27
 const gap_between_runs = 7
 const tail = 46
+const room_for_label = 32
 
 // How far down the cord each knot sits.
 pub fn depths<T: Equal>(cord: [T]) -> List<Int> {
@@ -25,6 +26,24 @@ pub fn depths<T: Equal>(cord: [T]) -> List<Int> {
 
 expect depths([Knot.bow, Knot.bow, Knot.seed]) == [26, 53, 87]
 
+// The width that a label is squeezed into, if it might otherwise reach the next cord. A drawing
+// can't measure its text, so this errs on the wide side.
+fn squeezed_width(label: Str) -> Int? {
+  var width = 0
+  for character in label.chars {
+    width += match character {
+      'A'..='Z' | 'm' | 'w' | '@' | '%' | '&' => 15
+      ' '..='~' | '−' | '×' => 8
+      else => 20
+    }
+  }
+
+  if width > room_for_label { room_for_label } else { none }
+}
+
+expect ["1000", "five", "×12", "−1"].all(label => squeezed_width(label) is none)
+expect ["40000", "WWW", "mmmm"].all(label => squeezed_width(label) == room_for_label)
+
 // A hanging cord, with a label for each knot. If it's still being tied, only its first `knots_tied`
 // knots show.
 pub view CordArt(cord: [Knot], labels: [Text], knots_tied: Int? = none) {
@@ -42,7 +61,11 @@ pub view SketchArt(cord: [Knot?], labels: [Text], knots_tied: Int? = none) {
     for i, knot in cord[..knots_tied else cord.size] key i {
       <g transform="translate(0 {positions[i]})">
         if knot is some(known) { <KnotArt knot={known}/> } else { <UnknownKnot/> }
-        if not labels[i].is_blank() { <text x="21" y="5">{labels[i]}</text> }
+        if not labels[i].is_blank() {
+          <text x="21" y="5" textLength={squeezed_width(labels[i])} lengthAdjust="spacingAndGlyphs">
+            {labels[i]}
+          </text>
+        }
       </g>
     }
   </svg>
