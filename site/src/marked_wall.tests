@@ -10,7 +10,7 @@ with test_tabs
 
 fn marks(tab: BrowserTab) -> Text { tab.texts(css(".fit")).join(", ") }
 
-fn tally(tab: BrowserTab) -> Text { tab.texts(css(".theory header p")).join("") }
+fn tally(tab: BrowserTab) -> Text { tab.texts(css(".tally")).join("") }
 
 fn side_by_side(tab: BrowserTab) -> (Text, Text) {
   (knots_in(tab, ".hers"), knots_in(tab, ".yours"))

@@ -13,7 +13,9 @@ li {
   background: var(--timber);
 }
 
-.with-meanings li { display: grid; gap: 0.35rem; width: 8.2rem }
+.notebook > div:has(.with-meanings) { flex-basis: 52rem }
+.with-meanings { display: grid; grid-template-columns: repeat(auto-fill, minmax(8.1rem, 1fr)) }
+.with-meanings li { display: grid; gap: 0.35rem; width: auto }
 .with-meanings li:not(.unseen) { align-content: start }
 
 label, .unseen { display: grid; gap: 0; place-content: center; justify-items: center }

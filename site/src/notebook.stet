@@ -27,7 +27,6 @@ pub view Notebook() {
           <li class="unseen"><b aria-hidden="true">"?"</b><small>"not yet seen"</small></li>
         }
       </ul>
-      <TheoryForm/>
     </div>
     <textarea
       aria-label="Jottings"
@@ -35,6 +34,7 @@ pub view Notebook() {
       value={session.notes.jottings}
       on.input={session.jot(value)}
     ></textarea>
+    <TheoryForm/>
   </section>
 }
 

@@ -40,3 +40,45 @@ test "a four-character guess touches neither the next cord nor the total's handl
     expect_apart(tab, wall, on_cords)
   }
 }
+
+const on_the_wall = "{on_cords}, .tag, .fit"
+
+test "the widest chalk that a theory can give touches nothing" {
+  tab = land_on(nirimo)
+  tab.resize(340, 700)
+  offer(tab, [96, 97, 98, 99, 100])
+  tab.click("Start a theory")
+  knot = nirimo.language().knot(:one).name
+  top = if nirimo.grammar().is_largest_first { "largest" } else { "smallest" }
+  choose(tab, [("First base", "20"), ("Places", "beads with bundles of 5")])
+  choose(tab, [("At the top", "the {top} place")])
+  give(tab, [(knot, "bundle")])
+  expect tab.count(css("{wall} text", text: "40000")) == 5
+  expect_apart(tab, wall, on_the_wall)
+}
+
+test "a theory fits a phone at every stage" {
+  set_time_limit(2m)
+  tab = theorize_on_rukahi()
+  tab.resize(340, 700)
+  offer(tab, [8, 150])
+  give(tab, [("clover", "no meaning")])
+  tab.type("Try a number", "71")
+  expect_apart(tab, wall, on_the_wall)
+  for peg in [1, 8, 9] {
+    expect not tab.overflows_horizontally(css("li:nth-child({peg}) .fit"))
+  }
+
+  expect_apart(tab, ".notebook", "h3, .tally, button, input, select, textarea, {on_cords}")
+  expect not tab.overflows_horizontally(css("html"))
+
+  tab.click(css(".pegs > :nth-child(8) .marked"))
+  expect_apart(tab, "dialog", "h2, button, .tag, {on_cords}")
+  expect not tab.overflows_horizontally(css("dialog"))
+  tab.click("Back to the cords")
+
+  tab.click("Go to the storehouse")
+  lose(tab)
+  expect_apart(tab, ".reckoning", ".tag, {on_cords}")
+  expect not tab.overflows_horizontally(css("html"))
+}

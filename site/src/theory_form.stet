@@ -12,12 +12,14 @@ import ./theory_cord { TheoryCord }
 pub view TheoryForm() {
   if session.theory is some(theory) {
     <section class="theory" aria-labelledby="theory">
-      <header>
-        <h3 id="theory" tabindex="-1">"Your theory"</h3>
-        <p role="status">{in_the_notebook(session.marks)}</p>
-        <button on.click={begin_or_end(:rub_out)}>"Rub it out"</button>
-      </header>
-      <Ways choices={theory.choices}/>
+      <div class="statement">
+        <header>
+          <h3 id="theory" tabindex="-1">"Your theory"</h3>
+          <button on.click={begin_or_end(:rub_out)}>"Rub it out"</button>
+        </header>
+        <p class="tally" role="status">{in_the_notebook(session.marks)}</p>
+        <Ways choices={theory.choices}/>
+      </div>
       if session.stage == :offering { <TryANumber theory={theory}/> }
     </section>
   } else {
@@ -102,6 +104,7 @@ view TryANumber(theory: Theory) {
 
 pub view Meaning(theory: Theory, knot: Knot) {
   <select
+    class="meaning"
     aria-label="The {knot.name} in your theory"
     value={theory.meaning(knot)}
     on.change={session.revise_theory(:give(knot, value))}

@@ -26,8 +26,9 @@
   place-content: center;
   justify-items: center;
   width: min(100% - 6px, 4.4rem);
-  height: 2.9rem;
+  height: 3.3rem;
   margin: 2px auto 0;
+  padding-inline: 3px;
   border: 1px solid;
   border-radius: 4px 4px 8px 8px;
   background: #1b110c;
@@ -41,7 +42,4 @@
 [data-mark=does_not_fit] { color: #ffb199 }
 
 .comparison { width: 21rem }
-
-/* A long cord makes the dialog scroll, so its button stays in reach. */
-.comparison footer { position: sticky; bottom: 0; z-index: 2; pointer-events: none }
-.comparison footer button { pointer-events: auto }
+.comparison h2 { margin-bottom: 0.7rem }
