@@ -83,7 +83,10 @@ pub fn choose(tab: BrowserTab, picks: [(Str, Str)]) {
 }
 
 pub fn give(tab: BrowserTab, meanings: [(Str, Str)]) {
-  for (knot, meaning) in meanings { tab.type("The {knot} in your theory", meaning) }
+  for (knot, meaning) in meanings {
+    tab.click("The {knot} in your theory")
+    tab.click(css("[role=option]", text: meaning))
+  }
 }
 
 // This theory lacks her subtraction, and has no knot for the fourth place.

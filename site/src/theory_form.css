@@ -14,9 +14,9 @@ header { display: flex; gap: 0.7rem; align-items: center; justify-content: space
 h3 { margin: 0; color: inherit; font-size: 1.1rem; outline: none }
 .tally { margin: 0; font-weight: 700 }
 
-button { background: var(--timber); color: var(--paper) }
-button:hover:enabled { background: #4a362b }
-:is(button, input, .ways select):focus-visible { outline: 2px solid var(--ink); outline-offset: 2px }
+.command { background: var(--timber); color: var(--paper) }
+.command:hover { background: #4a362b }
+:is(.command, input, select):focus-visible { outline: 2px solid var(--ink); outline-offset: 2px }
 
 .ways {
   display: grid;
@@ -28,7 +28,7 @@ button:hover:enabled { background: #4a362b }
 label { gap: 0.1rem; min-width: 0; color: inherit }
 .long { grid-column: span 2 }
 select { width: 100%; min-width: 0 }
-.meaning { padding-inline: 0.35rem 1.6rem; font-size: 0.95rem }
+.meaning { width: 100%; min-width: 0; padding-inline: 0.35rem 1.6rem; font-size: 0.95rem }
 
 .try {
   display: grid;

@@ -1,5 +1,6 @@
 // The part of the notebook where the player states a theory.
 import browser
+import widgets/menus
 import ./choices { Choices, Layout, Top }
 import ./grammar { Dozens, Quantity, Sign, largest }
 import ./journal { Revision }
@@ -15,7 +16,7 @@ pub view TheoryForm() {
       <div class="statement">
         <header>
           <h3 id="theory" tabindex="-1">"Your theory"</h3>
-          <button on.click={begin_or_end(:rub_out)}>"Rub it out"</button>
+          <button class="command" on.click={begin_or_end(:rub_out)}>"Rub it out"</button>
         </header>
         <p class="tally" role="status">{in_the_notebook(session.marks)}</p>
         <Ways choices={theory.choices}/>
@@ -23,7 +24,9 @@ pub view TheoryForm() {
       if session.stage == :offering { <TryANumber theory={theory}/> }
     </section>
   } else {
-    <button id="start-theory" on.click={begin_or_end(:start)}>"Start a theory"</button>
+    <button class="command" id="start-theory" on.click={begin_or_end(:start)}>
+      "Start a theory"
+    </button>
   }
 }
 
@@ -102,18 +105,24 @@ view TryANumber(theory: Theory) {
   </div>
 }
 
+// The browser's own select picks each option that an arrow key passes, which here would take those
+// meanings from the other knots.
 pub view Meaning(theory: Theory, knot: Knot) {
-  <select
-    class="meaning"
-    aria-label="The {knot.name} in your theory"
-    value={theory.meaning(knot)}
-    on.change={session.revise_theory(:give(knot, value))}
-  >
-    <option value="">"no meaning"</option>
-    for meaning in Sign.all.filter(sign => theory.choices.uses(sign)) {
-      <option value={meaning.name}>{name_meaning(meaning)}</option>
+  present = theory.meaning(knot)
+  in_use = Sign.all.filter(sign => theory.choices.uses(sign))
+  offered: List<Sign?> = [none] + in_use.map(sign => some(sign))
+
+  <menus.Select class="meaning" aria-label="The {knot.name} in your theory" popup_label="Meanings">
+    view label() { {name_meaning(present)} }
+    for meaning in offered key name_meaning(meaning) {
+      <menus.Option
+        selected={meaning == present}
+        on.click={session.revise_theory(:give(knot, meaning))}
+      >
+        {name_meaning(meaning)}
+      </menus.Option>
     }
-  </select>
+  </menus.Select>
 }
 
 fn name_layout(layout: Layout) -> Text {
@@ -130,7 +139,8 @@ table name_dozens(dozens: Dozens) -> Str {
   :counted   => "counted"
 }
 
-fn name_meaning(meaning: Sign) -> Text {
+fn name_meaning(given: Sign?) -> Text {
+  meaning = given else return "no meaning"
   match meaning {
     :second | :third | :fourth => "{meaning.name} place"
     :debt => "minus one"

@@ -17,7 +17,14 @@ fn options(tab: BrowserTab, selector: Str) -> Text {
 }
 
 fn meanings(tab: BrowserTab, knots: Str) -> List<Text> {
-  knots.words().list().map(knot => tab.value("The {knot} in your theory"))
+  knots.words().list().map(knot => tab.texts("The {knot} in your theory").join(""))
+}
+
+fn offered(tab: BrowserTab, knot: Str) -> Text {
+  tab.click("The {knot} in your theory")
+  listed = tab.texts(css("[role=option]")).join(", ")
+  tab.press("escape")
+  listed
 }
 
 fn saved_theory(tab: BrowserTab) -> Theory? {
@@ -28,7 +35,7 @@ test "every island opens the same choices, and a bare wall has no knot to give a
   tab = land_on(each(namoni, nirimo, rukahi, vamoni))
   expect tab.count(css("select")) == 0
   tab.click("Start a theory")
-  expect tab.count(css("select")) == 6
+  expect tab.count(css("select")) == 6 and tab.count(css(".meaning")) == 0
   expect chosen(tab) == ["10", "", "largest", "own_knots", "0", "ordinary"]
   bases = "2, 3, 4, 5, 6, 7, 8, 9, 10, 11, 12, 13, 14, 15, 16, 17, 18, 19, 20"
   bundles = [2, 3, 4, 5].map(size => "beads with bundles of {size}").join(", ")
@@ -60,39 +67,48 @@ test "each knot but the bead is offered the meanings that the choices use" {
   tab = land_on(rukahi)
   offer(tab, [10])
   tab.click("Start a theory")
-  expect tab.texts(css(".notebook li small")).has("bead") and tab.count(css("li select")) == 1
-  expect options(tab, "li") == "no meaning, one, second place, third place, fourth place"
+  expect tab.texts(css(".notebook li small")).has("bead") and tab.count(css(".meaning")) == 1
+  expect offered(tab, "bow") == "no meaning, one, second place, third place, fourth place"
   choose(tab, [("Places", "beads")])
-  expect options(tab, "li") == "no meaning, one"
+  expect offered(tab, "bow") == "no meaning, one"
   choose(tab, [("Places", "beads with bundles of 2"), ("Subtraction", "up to 3")])
   choose(tab, [("Dozens", "set aside")])
-  expect options(tab, "li") == "no meaning, one, bundle, minus one, dozen"
+  expect offered(tab, "bow") == "no meaning, one, bundle, minus one, dozen"
 }
 
 test "a meaning can be taken, lost or given up, but a typed guess stays" {
   tab = theorize_on_namoni()
   tab.type("Meaning of the bow", "1?")
   give(tab, [("tassel", "one")])
-  expect meanings(tab, "bow tassel ring") == ["", "one", "third"]
+  expect meanings(tab, "bow tassel ring") == ["no meaning", "one", "third place"]
 
   choose(tab, [("Subtraction", "up to 1")])
   give(tab, [("diamond", "minus one"), ("ring", "no meaning")])
-  expect meanings(tab, "diamond ring") == ["debt", ""]
+  expect meanings(tab, "diamond ring") == ["minus one", "no meaning"]
   choose(tab, [("Subtraction", "none"), ("Subtraction", "up to 1")])
-  expect meanings(tab, "diamond tassel") == ["", "one"]
+  expect meanings(tab, "diamond tassel") == ["no meaning", "one"]
 
   tab.click("Rub it out")
-  expect tab.count(css("select")) == 0 and tab.is_focused("Start a theory")
+  expect tab.count(css("select, .meaning")) == 0 and tab.is_focused("Start a theory")
   expect tab.value("Meaning of the bow") == "1?"
   tab.click("Start a theory")
   expect saved_theory(tab) == Theory() and tab.is_focused(css("#theory"))
+}
+
+test "arrowing past a meaning doesn't take it from another knot" {
+  tab = theorize_on_namoni()
+  tab.press_in("The barrel in your theory", "down")
+  for _ in 0..4 { tab.press("down") }
+  tab.press("enter")
+  expect meanings(tab, "bow tassel ring barrel")
+    == ["one", "second place", "third place", "fourth place"]
 }
 
 test "two tabs work on one theory, and one that's behind undoes nothing" {
   first = theorize_on_namoni()
   second = open_tab("/")
   give(second, [("barrel", "fourth place")])
-  expect meanings(first, "bow barrel") == ["one", "fourth"]
+  expect meanings(first, "bow barrel") == ["one", "fourth place"]
 
   var journal = json.decode<Journal>(first.stored(:local, storage_key) else "")
   journal.revise_theory(namoni, :choose(:reach(1)))
