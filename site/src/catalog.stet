@@ -24,6 +24,13 @@ const bundled_bases: List<(Base, Base, Base)> = [
 
 pub const grammars: List<Grammar> = plain_grammars().flat_map(variations)
 
+// A player's theory can have bundles of up to five. The build works this out, for the proofs.
+const are_bundles_small: Bool = grammars.all(has_small_bundles)
+
+pub fn has_small_bundles(grammar: Grammar) -> Bool {
+  if grammar.places is :beads_and_bundles(size) { size <= 5 } else { true }
+}
+
 fn plain_grammars() -> List<Grammar> {
   var found = List<Grammar>()
   for (first_base, second_base) in small_bases {
@@ -73,5 +80,8 @@ pub fn level_of(grammar: Grammar) -> Level {
 }
 
 pub fn grammars_at(level: Level) -> List<Grammar> {
+  claim every grammar in result { has_small_bundles(grammar) }
+
+  prove are_bundles_small
   grammars.filter(grammar => level_of(grammar) == level)
 }

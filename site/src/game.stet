@@ -66,8 +66,15 @@ pub fn Game.stage(self) -> Stage {
   if @attempts.size == most_attempts { :lost } else { :storehouse }
 }
 
-// The knots in the player's notebook. In the storehouse, the keeper lays out every knot that she uses.
+// The knots in the player's notebook. In the storehouse, the keeper lays out every knot that she
+// uses.
 pub fn Game.knots_shown(self) -> List<Knot> {
+  claim every knot: Knot {
+    result.has(knot) == any pile: Quantity {
+      (@has_seen_trial or @asked.has(pile)) and @island.language().tie(pile).has(knot)
+    }
+  }
+
   language = @island.language()
   if @has_seen_trial { return language.knots_in_use() }
   Knot.all.filter(knot => @asked.any(pile => language.tie(pile).has(knot)))

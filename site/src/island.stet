@@ -24,6 +24,8 @@ pub fn Island.name(self) -> Text {
 
 // Islands go through their level's grammars in a shuffled order, so sailing on meets a new one.
 pub fn Island.grammar(self) -> Grammar {
+  claim catalog.has_small_bundles(result)
+
   var choices = catalog.grammars_at(@level)
   var rng = random.new(0)
   rng.shuffle(edit choices)
@@ -31,7 +33,7 @@ pub fn Island.grammar(self) -> Grammar {
 }
 
 pub fn Island.language(self) -> Language {
-  claim result.grammar == @grammar()
+  claim result.grammar == @grammar() and result.knot(:bead) == :bead
 
   var language = Language(@grammar()), rng = random.new(@number)
 

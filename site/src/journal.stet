@@ -81,6 +81,11 @@ pub fn Journal.revise_theory(edit self, shown: Island, revision: Revision) {
   claim if old @theory is not none and revision != :rub_out { @theory is not none }
   claim if old @theory is not none and revision == :start { @theory == old @theory }
 
+  // A knot that isn't in the notebook gets no meaning.
+  claim if revision is :give(knot, _) and not @game.knots_shown().has(knot) {
+    @theory == old @theory
+  }
+
   if shown != @game.island or @game.stage() is :won | :lost { return }
   match revision {
     :start => if @theory is none { @theory = Theory() }

@@ -11,6 +11,10 @@ pub table Mark | words: Str {
 }
 
 pub fn mark(theory: Theory, pile: Quantity, cord: [Knot]) -> Mark {
+  claim (result == :fits) == (theory.tie(pile) == cord.map(knot => some(knot)))
+  claim (result != :does_not_fit)
+    == any fuller: Theory { fuller.builds_on(theory) and fuller.fits(pile, cord) }
+
   if theory.fits(pile, cord) { return :fits }
   if fill_in(theory, pile, cord).fits(pile, cord) { :might_fit } else { :does_not_fit }
 }
@@ -18,8 +22,21 @@ pub fn mark(theory: Theory, pile: Quantity, cord: [Knot]) -> Mark {
 // Where the theory's cord has a "?", only the knot that hangs there on hers could take that
 // meaning.
 fn fill_in(theory: Theory, pile: Quantity, cord: [Knot]) -> Theory {
+  claim result.builds_on(theory)
+  claim every fuller: Theory {
+    if fuller.builds_on(theory) and fuller.fits(pile, cord) { result.fits(pile, cord) }
+  }
+
+  signs = theory.choices.grammar().spell(pile)
   var filled = theory
-  for i, sign in theory.choices.grammar().spell(pile) {
+  for i, sign in signs {
+    invariant filled.builds_on(theory)
+    invariant every fuller: Theory {
+      if fuller.builds_on(theory) and fuller.fits(pile, cord) {
+        fuller.builds_on(filled) and every done in signs[..i] { filled.knot(done) is not none }
+      }
+    }
+
     if cord.get(i) is some(knot) and filled.knot(sign) is none and filled.meaning(knot) is none {
       filled.give(knot, sign)
     }
@@ -35,6 +52,13 @@ pub fn mark_wall(
   theory: Theory?,
   piles: [Quantity],
 ) -> List<Mark> {
+  claim if stage is :offering | :storehouse and theory is some(stated) {
+    result.size == piles.size
+      and every i, pile in piles { result[i] == mark(stated, pile, language.tie(pile)) }
+  } else {
+    result.is_empty()
+  }
+
   if stage is :won | :lost { return [] }
   stated = theory else return []
   piles.map(pile => mark(stated, pile, language.tie(pile)))
@@ -54,6 +78,12 @@ pub fn before_going(marks: [Mark]) -> List<Text> {
 
 // The numbers that the theory doesn't tie as she does, from the smallest up.
 pub fn misses(theory: Theory, language: Language) -> List<Quantity> {
+  claim every quantity: Quantity {
+    result.has(quantity) == not theory.fits(quantity, language.tie(quantity))
+  }
+
+  claim every i in 1..result.size { result[i - 1] < result[i] }
+
   quantities().filter(quantity => not theory.fits(quantity, language.tie(quantity)))
 }
 

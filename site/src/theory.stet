@@ -11,6 +11,7 @@ pub type Sketch = List<Knot?>
 pub type Theory { pub readonly choices: Choices = Choices {}, knots: Map<Sign, Knot> = Map() }
   // The choices use each meaning that has a knot, the bead has none, and no knot has two.
   claim every meaning, knot in @knots { @choices.uses(meaning) and knot != :bead }
+  // allow(slow-guard): There are only eight signs to be keys.
   claim every a, first in @knots {
     every b, second in @knots { a == b or first != second }
   }
@@ -71,5 +72,15 @@ pub fn Theory.tie(self, quantity: Quantity) -> Sketch {
 }
 
 pub fn Theory.fits(self, quantity: Quantity, cord: [Knot]) -> Bool {
+  spec signs = @choices.grammar().spell(quantity)
+  claim result == (cord.size == signs.size and every i, sign in signs { @knot(sign) == cord[i] })
+
   @tie(quantity) == cord.map(knot => some(knot))
+}
+
+// Whether this could come from an earlier theory by giving unused meanings to knots that have none.
+pub spec fn Theory.builds_on(self, earlier: Theory) -> Bool {
+  @choices == earlier.choices and every sign: Sign {
+    earlier.knot(sign) is none or @knot(sign) == earlier.knot(sign)
+  }
 }

@@ -1,0 +1,107 @@
+// What a player can rely on a theory for. The page runs none of this.
+import ./catalog { has_small_bundles }
+import ./chalk { chalk }
+import ./choices { Layout }
+import ./game { Game, Stage }
+import ./grammar { Grammar, Quantity, Sign }
+import ./island { Island }
+import ./journal { Notes }
+import ./language { Language }
+import ./marks { mark, mark_wall }
+import ./theory { Theory }
+
+// Two keepers who have tied the same cords get the same marks and chalk, however else they differ.
+pub proof fn tells_only_what_the_wall_shows(
+  stage: Stage,
+  keeper: Language,
+  other: Language,
+  notes: Notes,
+  theory: Theory?,
+  wall: [Quantity],
+) {
+  require stage is :offering | :storehouse
+  require every pile in wall { keeper.tie(pile) == other.tie(pile) }
+  claim mark_wall(stage, keeper, theory, wall) == mark_wall(stage, other, theory, wall)
+  claim every pile in wall {
+    chalk(stage, keeper, notes, theory, wall, pile)
+      == chalk(stage, other, notes, theory, wall, pile)
+  }
+}
+
+// Whatever the theory is, the test's cords have only typed guesses beside them.
+pub proof fn never_reads_the_test(game: Game, notes: Notes, theory: Theory?, number: Quantity) {
+  require game.trial().numbers().has(number)
+
+  spec language = game.island.language()
+  claim chalk(:storehouse, language, notes, theory, game.asked, number)
+    == language.tie(number).map(knot => notes.guess(knot))
+}
+
+// A player who has her ways, and no wrong meaning, is never told that a cord doesn't fit.
+pub proof fn never_discourages_the_truth(theory: Theory, keeper: Language, pile: Quantity) {
+  require theory.choices.grammar() == keeper.grammar and keeper.knot(:bead) == :bead
+  require every sign: Sign {
+    theory.knot(sign) is none or theory.knot(sign) == keeper.knot(sign)
+  }
+
+  // It's proved below that this call returns, unless memory runs out.
+  claim if with_her_meanings(theory, keeper) returns _ {
+    mark(theory, pile, keeper.tie(pile)) != :does_not_fit
+  }
+
+  if with_her_meanings(theory, keeper) returns fuller {
+    prove fuller.builds_on(theory) and fuller.fits(pile, keeper.tie(pile))
+  }
+}
+
+// Every island has a theory that ties all of her cords, and this is it.
+pub fn right_theory(island: Island) -> Theory {
+  claim every quantity: Quantity { result.fits(quantity, island.language().tie(quantity)) }
+  claim never panics
+  claim terminates
+
+  with_her_meanings(with_her_ways(island.grammar()), island.language())
+}
+
+// These two make only the moves that a player can.
+fn with_her_ways(ways: Grammar) -> Theory {
+  require has_small_bundles(ways)
+  claim result.choices.grammar() == ways
+  claim never panics
+  claim terminates
+
+  layout = Layout.all.first_where(it => it.places == ways.places) else panic("it can be chosen")
+  var theory = Theory()
+  theory.choose(:first_base(ways.first_base))
+  theory.choose(:second_base(ways.second_base))
+  theory.choose(:top(if ways.is_largest_first { :largest } else { :smallest }))
+  theory.choose(:layout(layout))
+  theory.choose(:reach(ways.reach))
+  theory.choose(:dozens(ways.dozens))
+  theory
+}
+
+fn with_her_meanings(theory: Theory, keeper: Language) -> Theory {
+  claim never panics
+  claim terminates
+  claim result.choices == theory.choices
+  claim every sign: Sign {
+    if keeper.knot(:bead) == :bead and theory.choices.uses(sign) {
+      result.knot(sign) == keeper.knot(sign)
+    }
+  }
+
+  var fuller = theory
+  for i, sign in Sign.all {
+    invariant fuller.choices == theory.choices
+    invariant every done in Sign.all[..i] {
+      if keeper.knot(:bead) == :bead and theory.choices.uses(done) {
+        fuller.knot(done) == keeper.knot(done)
+      }
+    }
+
+    fuller.give(keeper.knot(sign), sign)
+  }
+
+  fuller
+}
