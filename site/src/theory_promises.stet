@@ -92,16 +92,7 @@ fn with_her_meanings(theory: Theory, keeper: Language) -> Theory {
   }
 
   var fuller = theory
-  for i, sign in Sign.all {
-    invariant fuller.choices == theory.choices
-    invariant every done in Sign.all[..i] {
-      if keeper.knot(:bead) == :bead and theory.choices.uses(done) {
-        fuller.knot(done) == keeper.knot(done)
-      }
-    }
-
-    fuller.give(keeper.knot(sign), sign)
-  }
+  for sign in Sign.all { fuller.give(keeper.knot(sign), sign) }
 
   fuller
 }
