@@ -129,3 +129,10 @@ test "in the storehouse the theory is still tried against the wall, but not the 
   expect tally(tab) == "Your theory fits 6 of 8 cords."
   expect compare(tab, 4) == ("bow tassel", "seed seed bow bow")
 }
+
+test "clicking and typing at random breaks nothing while there's a theory" {
+  set_time_limit(2m)
+  tab = theorize_on_namoni()
+  if each(false, true) { enter_storehouse(tab) }
+  tab.run_random_steps(40)
+}

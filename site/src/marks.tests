@@ -1,8 +1,11 @@
+import ./chalk { chalk }
 import ./choices { Choice, Layout }
 import ./grammar { Sign }
 import ./helpers { one_island_of_each_kind, theory_of }
-import ./journal { Journal }
+import ./journal { Journal, Notes }
 import ./odometer { spell_slowly }
+import ./secrets { gloss }
+import ./theory_promises { right_theory }
 
 test "an unused meaning goes to one knot, and that knot gets no other" {
   blank = Theory()
@@ -106,5 +109,16 @@ test "on every kind of island, a player can reach a theory that misses nothing" 
     }
 
     expect journal.theory is some(theory) and misses(theory, language) == []
+  }
+}
+
+test "a theory that's right chalks every cord as the closing explanation will" {
+  set_time_limit(2m)
+  for island in one_island_of_each_kind() {
+    (language, theory) = (island.language(), right_theory(island))
+    for pile in quantities() {
+      expect chalk(:offering, language, Notes {}, theory, [pile], pile)
+        == gloss(language.grammar, pile)
+    }
   }
 }
