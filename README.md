@@ -107,10 +107,36 @@ from three counts and whether the cords are complete, so they name no knot and n
 the types, and has no claim of its own.
 
 **The final test doesn't give its answers away.** It's proved that until the game is over, the chalk
-beside each knot is just the player's guess for that knot. It's also proved that what the keeper says of
-a try depends only on which answers were right, whether the total is some number's cord, and whether it
+beside each knot of the test is just the player's typed guess for that knot, whatever their theory is.
+Without a theory, the same goes for the wall. It's also proved that what the keeper says of a try
+depends only on which answers were right, whether the total is some number's cord, and whether it
 has the right knots. So she never says what a cord is worth. That her words match those marks, and that
 nothing else on the page shows an answer, are only tested, on an island or two.
+
+**Until the game is over, what's said of a theory follows from it and from what the player has been shown.**
+It's proved that two keepers who have tied the same cords for the wall get the same marks and the same
+chalk, and that the notebook's knots are just those on the wall, or in the storehouse, all that she uses.
+The choices, the theory's own cords and the sentences about the marks are worked out by functions that are
+given no island, which follows from the types. That "Try a number" is gone from the storehouse, and that
+the total and the basket ignore the theory, are only tested.
+
+**A cord "fits" just when the theory ties it exactly as she did.** This is proved. So is that it "doesn't
+fit" just when no way of giving unused meanings to knots that have none would make it fit, and that a
+player who has her ways, and no wrong meaning, is never told so. The proofs take a theory's cord from the
+function that spells hers. That it spells rightly for choices that no island has is tested on generated
+ones, against the second way of spelling. These are proved too:
+
+- **Every island has a theory that ties all 150 of her cords.** That a player can reach it with the knots
+  in the notebook is tested, for all 884 grammars.
+- No knot has two meanings, no meaning has two knots, and the bead has none. A change of choices loses
+  just the meanings that they stop using, and giving a meaning changes only that knot and the one that had it.
+- A new island has no theory. Changing one touches nothing else in the journal, and does nothing once the
+  game is over, from a tab that shows another island, or for a knot that isn't in the notebook.
+- The numbers that a theory is said to miss at the end are just those that it doesn't tie as she does,
+  in order.
+
+That each choice does what its words say, the worths in the chalk, the counts in the sentences, the limit
+of 16 knots, and older saves are only tested.
 
 **A game is won just when a try has the three harvests and the keeper's own cord for the total,** and is
 lost just when two tries haven't. This is proved, and so are these:
@@ -139,6 +165,8 @@ These are only tested:
 - The test usually has each of its island's twists. That's tried for each grammar with one set of piles.
 - Hints, the count of ways that still fit, the keeper's other remarks, the marks that are shown at the
   end, links, saving, and two tabs at once.
+- At 340 wide, no chalk touches a knot, a handle or other chalk, and the marks and the theory's fields
+  stay apart. A label that might reach the next cord is squeezed, by an estimate of its width.
 
 ## The code
 
@@ -152,6 +180,9 @@ It's in site/src. These files have the rules, with no vars or views:
 | advice | What the player is told about whether their cords are enough |
 | trial, game | The final test, and the course of a game |
 | fairness | What makes a test fair, for the proofs alone |
+| choices, theory | What a player may suppose, and the cords that it gives |
+| marks | How a theory fares against her cords |
+| theory_promises | What a theory can be relied on for, for the proofs and tests alone |
 | draft, journal | An unfinished answer, and all that's saved |
 | chalk | What's written beside the knots |
 | runs, verdict, secrets | How cords, mistakes and grammars are put into words |
@@ -160,6 +191,8 @@ session and tying hold the state, and the other files are views. An island is wo
 and number, so a change to the catalog changes the puzzle behind each saved game and link. A test pins
 one island of each grammar, so that doesn't happen unnoticed.
 
-The page uses Stet's look, icons, dialogs and toasts, and extra/sortable for the total's knots. It leaves
+The page uses Stet's look, icons, dialogs and toasts, extra/sortable for the total's knots, and the select
+from menus for a knot's meaning. The theory's six choices are the browser's own selects, since their
+options are a few plain words, with no markup for menus and nothing to search for a combobox. It leaves
 out tabs, since the cords have to stay in sight during the test, and tooltips, since the knots are named
 in the notebook, where a finger needn't hover. It has too few commands to want shortcuts.
