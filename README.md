@@ -6,7 +6,7 @@ bundle several units into one knot, or save a knot for a dozen.
 
 1. **Offer** her up to ten piles of 1 to 150 grains, and watch her tie each one. A bar shows how many
    ways of counting still fit, the wall counts the knots that you haven't seen, and Hint suggests a
-   revealing pile.
+   revealing pile. Once a visit, you may take your last pile back.
 2. **Guess** in your notebook what each knot means. Your guesses show beside the knots. Or state a
    theory there, and the wall marks which cords it fits.
 3. **Go to the storehouse,** read the three harvests on an old record, and tie their missing total.
@@ -20,6 +20,24 @@ New island offers three levels, and Share copies a link to the same puzzle. The 
     stet release        # writes site/dist, to be served at the top of a site
 
 It's written in Stet, whose pages are experimental. It has only been tried in Chromium.
+
+## Taking back a pile
+
+"Take back 30", under "Offer the pile", names the last pile that she accepted. It's there while the wall
+has a cord, until it's been used or the storehouse has been entered, and it asks no question.
+
+- **What it does.** The cord leaves the wall and her hands, and the offering comes back. If she's holding
+  another cord, she keeps that one. The pile may be offered again, at the usual cost.
+- **What's left.** The bar, Hint, the warnings, the lit button, the theory's marks and the closing count
+  of offerings go by the cords on the wall. A knot that was only on that cord is "not yet seen" again, and
+  loses its meaning in the theory. Its typed guess comes back when the knot does.
+- **The final test still avoids that pile,** since the player asked for it and may have seen its cord.
+- **Once a visit.** That it's been used is saved, and counts as unfinished work. Each visit to an island
+  has its own, and an older save hasn't used it.
+- **Other tabs.** If another tab has used it, sailed on or entered the storehouse, or the pile named is no
+  longer the last, pressing only shows the game that's there now.
+- **The focus** goes to "Grains in the pile" when the button goes. A finger's tap doesn't move it there,
+  since that would bring up a phone's keyboard.
 
 ## Your theory
 
@@ -87,12 +105,12 @@ feature that the island has. Until the player enters the storehouse:
 - The wall asks "Can you see it?" only when the cords are complete. If one way fits and they aren't, it
   says that they don't show all of it. From the first pile on, it also counts any unseen knots, as the
   notebook does, so a bead counts.
-- "Go to the storehouse" can always be pressed. It's lit just when the cords are complete, or ten piles
-  have been offered.
+- "Go to the storehouse" can always be pressed. It's lit just when the cords are complete, or the wall
+  has ten.
 - Unless they're complete, the question before the storehouse warns that the test may use something that
-  they don't show, and counts any unseen knots. After ten piles there's no question.
-- If another tab has sailed on or started afresh, so that the cords that were shown are gone, going does
-  nothing but show the game that's there now.
+  they don't show, and counts any unseen knots. With ten cords there's no question.
+- If another tab has sailed on, started afresh or taken a pile back, so that a cord that was shown is
+  gone, going does nothing but show the game that's there now.
 
 It's proved that with a pile left, if any number's cord has a kind of knot, a bead up to the third, an
 empty place or a right way up that the player's cords lack, then the button is unlit, the wall doesn't
