@@ -18,7 +18,9 @@ pub Answer is Json
 
 pub type Game {
   pub readonly island: Island,
+  // The piles whose cords are on the wall, in the order that she accepted them.
   pub readonly asked: List<Quantity> = [],
+  pub readonly taken_back: Quantity? = none,
   pub readonly attempts: List<Answer> = [],
   has_seen_trial: Bool = false,
 }
@@ -28,13 +30,13 @@ pub type Game {
     every j, b in @asked { i == j or a != b }
   }
   claim @attempts.size <= most_attempts
-  claim every method { @follows(old self) }
+  claim every method except [take_back] { @follows(old self) and @taken_back == old @taken_back }
 
 pub Game is Json
 
 pub fn Game.new(island: Island) -> Game {
   claim result.island == island and result.asked.is_empty() and result.attempts.is_empty()
-  claim result.stage() == :offering
+  claim result.stage() == :offering and result.taken_back is none
 
   Game { island }
 }
@@ -89,6 +91,26 @@ pub fn Game.offer(edit self, pile: Quantity) -> Offer {
   if @has_seen_trial or @asked.size == most_offerings { return :too_late }
   @asked.push(pile)
   :accepted
+}
+
+pub fn Game.pile_to_take_back(self) -> Quantity? {
+  if @has_seen_trial or @taken_back is not none { none } else { @asked.last() }
+}
+
+// `pile` is the one that the player was told they'd get back. Returns false if they can't have it.
+pub fn Game.take_back(edit self, pile: Quantity) -> Bool {
+  spec is_open = old @stage() == :offering and old @taken_back is none
+  claim result == (is_open and old @asked.last() == pile)
+  claim if result {
+    old @asked == @asked + [pile]
+      and identical(self, Game { ..old self, asked: @asked, taken_back: pile })
+  } else {
+    identical(self, old self)
+  }
+
+  if @pile_to_take_back() != pile { return false }
+  @taken_back = @asked.pop()
+  true
 }
 
 pub fn Game.enter_storehouse(edit self) {

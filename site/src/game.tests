@@ -35,6 +35,34 @@ test "nothing can be offered once the trial has been seen" {
   expect game.offer(5) == :too_late
 }
 
+fn after_offering(piles: [Quantity]) -> Game {
+  var game = Game(somewhere)
+  for pile in piles { _ = game.offer(pile) }
+  game
+}
+
+test "only the last pile that she accepted can be taken back, and only once" {
+  expect Game(somewhere).pile_to_take_back() is none
+  var game = after_offering([9, 38, 9])
+  expect game.pile_to_take_back() == 38
+  expect not game.take_back(9) and game.take_back(38) and game.asked == [9]
+  expect game.pile_to_take_back() is none and not game.take_back(9)
+  expect game.offer(38) == :accepted and not game.take_back(38) and game.asked == [9, 38]
+}
+
+test "taking back the tenth pile makes room for just one more" {
+  var game = after_offering([1, 2, 3, 4, 5, 6, 7, 8, 9, 10])
+  expect game.take_back(10) and game.offer(11) == :accepted and game.offer(10) == :too_late
+  expect game.asked == [1, 2, 3, 4, 5, 6, 7, 8, 9, 11]
+  expect json.try_decode<Game>(json.encode(game)) == game
+}
+
+test "nothing can be taken back once the trial has been seen" {
+  var game = after_offering([5])
+  game.enter_storehouse()
+  expect game.pile_to_take_back() is none and not game.take_back(5) and game.asked == [5]
+}
+
 test "an answer isn't taken before the trial" {
   var game = Game(somewhere)
   game.hand_in(right_answer(game))
