@@ -120,7 +120,7 @@ pub fn Game.enter_storehouse(edit self) {
 }
 
 pub fn Game.trial(self) -> Trial {
-  claim every number in result.numbers() { not @asked.has(number) }
+  claim every number in result.numbers() { not @asked.has(number) and @taken_back != number }
 
   // Other piles would have shown all that the player needs, in the grammar that she ties with.
   spec grammar = @island.language().grammar
@@ -129,7 +129,10 @@ pub fn Game.trial(self) -> Trial {
     is_familiar(grammar, lesson, number) and not lesson.has(number)
   }
 
-  set_trial(@island.grammar(), @asked, @island.number)
+  // Untying a cord doesn't make the player forget it.
+  var ever_asked = @asked
+  if @taken_back is some(pile) { ever_asked.push(pile) }
+  set_trial(@island.grammar(), ever_asked, @island.number)
 }
 
 // Handing in the same answer again, as by a double click, doesn't use up an attempt.

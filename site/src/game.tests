@@ -63,6 +63,17 @@ test "nothing can be taken back once the trial has been seen" {
   expect game.pile_to_take_back() is none and not game.take_back(5) and game.asked == [5]
 }
 
+test "the trial avoids a pile that was taken back, even beside ten others" (island: Island) {
+  var game = Game(island)
+  for pile in 1..=9 { _ = game.offer(pile) }
+  glimpsed = game.trial().numbers()[each(0..4)]
+  _ = game.offer(glimpsed)
+  expect game.take_back(glimpsed) and not game.trial().numbers().has(glimpsed)
+  last = game.trial().total
+  expect game.offer(last) == :accepted
+  expect not game.trial().numbers().has(glimpsed) and not game.trial().numbers().has(last)
+}
+
 test "an answer isn't taken before the trial" {
   var game = Game(somewhere)
   game.hand_in(right_answer(game))

@@ -37,8 +37,11 @@ pub fn Trial.numbers(self) -> List<Quantity> {
   [@barley, @millet, @rice, @total]
 }
 
+// A full wall, and a pile that was taken back.
+const most_asked = most_offerings + 1
+
 pub fn set_trial(grammar: Grammar, asked: [Quantity], seed: Int) -> Trial {
-  require asked.size <= most_offerings
+  require asked.size <= most_asked
   claim every number in result.numbers() { not asked.has(number) }
 
   // The lesson's piles show each feature that the trial needs, and give away none of its answers.
@@ -91,7 +94,7 @@ fn draw_trial(edit rng: Rng) -> Trial? {
 
 // There's one more plain trial than there can be numbers to avoid, and no two of them share a
 // number. So however unlucky the draws are, one of these is left.
-const plain_trials = 2 * most_offerings + 1
+const plain_trials = most_asked + most_offerings + 1
 
 fn plain_trial(taken: [Quantity]) -> Trial {
   require taken.size < plain_trials

@@ -31,7 +31,7 @@ test "avoiding the player's piles comes before using every twist" {
 }
 
 test "the last plain trial is left when a harvest or a total spoils each of the others" {
-  last = Trial { barley: 21, millet: 42, rice: 63, total: 126 }
-  expect plain_trial(List.filled_by(20, i => Quantity(22 + i))) == last
-  expect plain_trial(List.filled_by(20, i => Quantity(66 + 3 * i))) == last
+  last = Trial { barley: 22, millet: 44, rice: 66, total: 132 }
+  expect plain_trial(List.filled_by(21, i => Quantity(23 + i))) == last
+  expect plain_trial(List.filled_by(21, i => Quantity(69 + 3 * i))) == last
 }
