@@ -18,7 +18,13 @@ pub type Journal {
   pub readonly deciphered: List<Island> = [],
 }
   // Only leaving the island starts a game afresh.
-  claim every method { @game.island != old @game.island or @game.follows(old @game) }
+  claim every method except [take_back] {
+    @game.island != old @game.island or @game.follows(old @game)
+  }
+  // Nothing else spends a visit's one chance to take a pile back, and only a new visit renews it.
+  claim every method except [take_back] {
+    @game.taken_back == if @game.island == old @game.island { old @game.taken_back } else { none }
+  }
   claim every method except [sail_to] { @game.island == old @game.island }
   claim every method except [enter_storehouse] {
     old @game.stage() != :offering or @game.stage() == :offering
@@ -26,13 +32,44 @@ pub type Journal {
   claim every method except [hand_in] { @deciphered == old @deciphered }
   // A theory stays behind on its island, and nothing else changes it unless the player does.
   claim every method { @game.island == old @game.island or @theory is none }
-  claim every method except [revise_theory, sail_to] { @theory == old @theory }
+  claim every method except [revise_theory, take_back, sail_to] { @theory == old @theory }
 
 pub Journal is Json
 
 pub fn Journal.new(island: Island) -> Journal { Journal { game: Game(island) } }
 
 pub fn Journal.offer(edit self, pile: Quantity) -> Offer { @game.offer(pile) }
+
+// `shown` and `pile` are the island and the last pile that the player had in front of them. Another
+// tab may have moved on since, and then this returns false.
+pub fn Journal.take_back(edit self, shown: Island, pile: Quantity) -> Bool {
+  spec is_open = old @game.stage() == :offering and old @game.taken_back is none
+  claim result == (is_open and old @game.island == shown and old @game.asked.last() == pile)
+  claim if not result { identical(self, old self) }
+  claim if result {
+    old @game.asked == @game.asked + [pile] and @game.taken_back == pile
+  }
+
+  // It costs the player no try, no guess and no theory.
+  claim @game.attempts == old @game.attempts and @game.stage() == old @game.stage()
+  claim self == Journal { ..old self, game: @game, theory: @theory }
+  claim (@theory is none) == (old @theory is none)
+
+  // A meaning is lost just when no cord that's left has its knot.
+  claim if result and old @theory is some(before) and @theory is some(after) {
+    after.choices == before.choices and every knot: Knot {
+      spec is_on_the_wall = any other in @game.asked {
+        @game.island.language().tie(other).has(knot)
+      }
+
+      after.meaning(knot) == if is_on_the_wall { before.meaning(knot) } else { none }
+    }
+  }
+
+  if shown != @game.island or not @game.take_back(pile) { return false }
+  if edit @theory is some(theory) { theory.keep_only(@game.knots_shown()) }
+  true
+}
 
 // `shown` is the game that the player had in front of them when they chose to go.
 pub fn Journal.enter_storehouse(edit self, shown: Game) {
@@ -42,7 +79,7 @@ pub fn Journal.enter_storehouse(edit self, shown: Game) {
   claim identical(self, old self)
     or (@game.island == shown.island and every pile in shown.asked { @game.asked.has(pile) })
 
-  // Another tab may have sailed on since, and may even have come back to start afresh.
+  // Another tab may have taken a pile back since, or sailed on, or even come back to start afresh.
   if @game.island == shown.island and @game.asked.starts_with(shown.asked) {
     @game.enter_storehouse()
   }
@@ -113,6 +150,7 @@ pub fn Journal.sail_to(edit self, island: Island, giving_up: Island?) -> Bool {
   claim if giving_up != old @game.island and old @game.stage() is :offering | :storehouse {
     @game.stage() == old @game.stage()
       and @game.asked == old @game.asked
+      and @game.taken_back == old @game.taken_back
       and @game.attempts == old @game.attempts
       and self == Journal { ..old self, game: @game }
   }

@@ -1,4 +1,4 @@
-import ./helpers { namoni, theory_of, vamoni }
+import ./helpers { namoni, nirimo, theory_of, vamoni }
 import ./trial { Crop }
 
 // On Namoni, 48 shows the ring, the tassel and the bow.
@@ -55,6 +55,38 @@ test "a theory can't be changed once the game is over" (revision: Revision) {
 
   journal.revise_theory(namoni, revision)
   expect journal.game.stage() == :lost and journal.theory == with_theory().theory
+}
+
+// The cord for 4 is a tassel and a diamond.
+test "taking a pile back loses the meanings of the knots that only its cord had, and no guess" {
+  var journal = with_theory()
+  _ = journal.offer(4)
+  for revision in [Revision.choose(:reach(1)), :give(:tassel, :second), :give(:diamond, :debt)] {
+    journal.revise_theory(namoni, revision)
+  }
+
+  journal.notes.guesses["diamond"] = "less"
+  expect journal.take_back(namoni, 4) and journal.notes.guess(:diamond) == "less"
+  expect journal.theory
+    == theory_of([:first_base(5), :reach(1)], [(:bow, :one), (:tassel, :second)])
+}
+
+test "a pile isn't taken back for a tab that shows another island, or an earlier pile" {
+  var journal = with_theory()
+  _ = journal.offer(4)
+  before = journal
+  expect not journal.take_back(vamoni, 4) and not journal.take_back(namoni, 48)
+  expect journal == before
+}
+
+test "having taken a pile back is unfinished work, and each visit has its own" {
+  var journal = Journal(nirimo)
+  for _ in 0..2 {
+    _ = journal.offer(7)
+    expect journal.take_back(nirimo, 7) and journal.is_midway()
+    expect not journal.sail_to(vamoni, none)
+    expect journal.sail_to(vamoni, nirimo) and journal.sail_to(nirimo, none)
+  }
 }
 
 test "any theory that a player can reach is saved whole" (revisions: List<Revision>) {

@@ -67,6 +67,9 @@ pub fn Theory.give(edit self, knot: Knot, meaning: Sign?) {
   if meaning is some(sign) { @knots[sign] = knot }
 }
 
+// Any other knot loses its meaning.
+pub fn Theory.keep_only(edit self, knots: [Knot]) { @knots.retain((_, knot) => knots.has(knot)) }
+
 pub fn Theory.tie(self, quantity: Quantity) -> Sketch {
   @choices.grammar().spell(quantity).map(sign => @knot(sign))
 }
