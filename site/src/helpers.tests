@@ -124,6 +124,8 @@ pub fn theorize_on_rukahi() -> BrowserTab {
   tab
 }
 
+pub fn wall_says(tab: BrowserTab) -> Text { tab.texts(css(".doubt p")).join(" ") }
+
 pub fn is_lit(tab: BrowserTab) -> Bool {
   tab.texts(css(".wall button.primary")) == ["Go to the storehouse"]
 }

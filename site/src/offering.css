@@ -4,6 +4,10 @@ form { display: grid; gap: 0.6rem; padding: 0 1.1rem 1rem }
 .choices { display: grid; grid-template-columns: 1fr 6rem; gap: 1rem }
 .left, small { margin: 0; color: var(--faded); text-align: center }
 
+/* This is as tall without "Take back", so that the button can't slide under a double click. */
+.allowance { display: flex; gap: 0.6rem; align-items: center; min-height: 2.75rem }
+.left { flex: 1 }
+
 /* On a tablet the panel has the whole width, so the picture goes beside the form. */
 @media (36rem <= width < 60rem) {
   .panel { display: grid; grid-template-columns: 1fr 1fr; align-items: center }

@@ -8,21 +8,19 @@ import ./tying
 pub view Offering() {
   var pile: Quantity? = 7
   var last_words = greeting(session.visit.asked.size)
-  var piles_spoken_of = session.visit.asked
+  var game_spoken_of = session.visit
 
-  // If another tab has started the island afresh, she was speaking of cords that are gone.
-  live speech = if session.visit.asked.starts_with(@piles_spoken_of) {
-    @last_words
-  } else {
-    greeting(session.visit.asked.size)
-  }
+  // If another tab has taken a pile back or started the island afresh, her words no longer hold.
+  live is_still_so = session.visit.asked.starts_with(@game_spoken_of.asked)
+    and session.visit.taken_back == @game_spoken_of.taken_back
+  live speech = if @is_still_so { @last_words } else { greeting(session.visit.asked.size) }
 
   live cord_in_hand = tying.pile_in_hand.map(held => session.language.tie(held)) else []
   live piles_left = most_offerings - session.visit.asked.size
 
   fn say(words: Str) {
     @last_words = words
-    @piles_spoken_of = session.visit.asked
+    @game_spoken_of = session.visit
   }
 
   fn offer() {
@@ -36,6 +34,10 @@ pub view Offering() {
       :repeated => "I have tied {offered} already, and would tie it no other way. Keep your grain."
       :too_late => "My pegs are full. The storehouse is waiting."
     })
+  }
+
+  fn take_back(named: Quantity) {
+    if session.take_back(named) { say("Take your {named} back, then. I will untie no other.") }
   }
 
   fn ask_for_hint() {
@@ -68,7 +70,12 @@ pub view Offering() {
         <button class="primary" disabled={@piles_left == 0}>"Offer the pile"</button>
         <button type="button" disabled={@piles_left == 0} on.click={ask_for_hint()}>"Hint"</button>
       </div>
-      <p class="left">"{@piles_left.with_noun("offering", "offerings")} left"</p>
+      <div class="allowance">
+        if session.visit.pile_to_take_back() is some(last) {
+          <button type="button" on.click={take_back(last)}>"Take back {last}"</button>
+        }
+        <p class="left">"{@piles_left.with_noun("offering", "offerings")} left"</p>
+      </div>
     </form>
   </section>
 }

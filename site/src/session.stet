@@ -50,6 +50,11 @@ pub fn mark_of(pile: Quantity) -> Mark? { @marks.get(try @visit.asked.find(pile)
 
 pub fn offer(pile: Quantity) -> Offer { @saved.change(it => it.offer(pile)) }
 
+pub fn take_back(pile: Quantity) -> Bool {
+  shown = @visit.island
+  @saved.change(it => it.take_back(shown, pile))
+}
+
 pub fn guess(knot: Knot, meaning: Str) {
   @saved.change(it => it.notes.guesses[knot.name] = meaning)
 }

@@ -10,8 +10,9 @@ data Work { island: Island, pile: Quantity }
 var work: Work? = none
 pub var knots_tied = 0
 
+// A cord that leaves the wall leaves her hands too, whichever tab took it back.
 pub live pile_in_hand: Quantity? = if @work is some(work) and work.island == session.visit.island {
-  work.pile
+  session.visit.asked.first_where(pile => pile == work.pile)
 } else {
   none
 }

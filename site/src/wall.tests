@@ -3,13 +3,12 @@ import test_tabs { BrowserTab, css, open_tab }
 import ./grammar { Quantity }
 import ./helpers {
   enter_storehouse, is_lit, land_on, namoni, nirimo, offer, question, read_as, speech, tie, vamoni,
+  wall_says,
 }
 import ./island { Island }
 import ./journal { Journal, storage_key }
 
 with test_tabs
-
-fn wall_says(tab: BrowserTab) -> Text { tab.texts(css(".doubt p")).join(" ") }
 
 const gives_up = "That starts the final test, and gives up your"
 const warning = "The test may use something that your cords don’t show."

@@ -1,0 +1,132 @@
+import test_tabs { BrowserTab, css, open_blank_tab, open_tab, wait }
+import ./helpers {
+  choose, give, is_lit, knots_in, land_on, namoni, nirimo, offer, question, read_as, rukahi, speech,
+  tie, vamoni, wall_says,
+}
+import ./journal { storage_key }
+
+with test_tabs
+
+fn take_back_buttons(tab: BrowserTab) -> List<Text> {
+  tab.texts(css("button")).filter(label => label.starts_with("Take back"))
+}
+
+fn on_the_wall(tab: BrowserTab) -> List<Text> { tab.texts(css("[aria-label='Your cords'] .tag")) }
+
+test "the last pile can be taken back, once" {
+  tab = land_on(namoni)
+  expect take_back_buttons(tab) == []
+  offer(tab, [48, 4])
+  expect take_back_buttons(tab) == ["Take back 4"]
+  expect wall_says(tab).ends_with("You haven’t seen 1 of her knots.")
+  tab.click("Take back 4")
+  expect on_the_wall(tab) == ["48"] and tab.is_visible("9 offerings left")
+  expect speech(tab) == "Take your 4 back, then. I will untie no other."
+  expect wall_says(tab).ends_with("You haven’t seen 2 of her knots.")
+  expect take_back_buttons(tab) == [] and knots_in(tab, ".in-hand") == ""
+
+  offer(tab, [125])
+  expect take_back_buttons(tab) == []
+  tab.reload()
+  for other in [tab, open_tab("/")] {
+    expect on_the_wall(other) == ["48", "125"] and take_back_buttons(other) == []
+  }
+}
+
+test "a knot that was only on that cord loses its meaning, and comes back with its guess" {
+  tab = land_on(namoni)
+  offer(tab, [48, 125, 4])
+  tab.click("Start a theory")
+  choose(tab, [("First base", "5"), ("Subtraction", "up to 1")])
+  give(tab, [("bow", "one"), ("tassel", "second place"), ("ring", "third place")])
+  give(tab, [("barrel", "fourth place"), ("diamond", "minus one")])
+  tab.type("Meaning of the diamond", "less")
+  expect tab.is_visible("Your theory fits 3 of 3 cords.") and is_lit(tab)
+
+  tab.click("Take back 4")
+  expect tab.is_visible("Your theory fits 2 of 2 cords.") and not is_lit(tab)
+  expect tab.texts(css(".notebook li small")) == ["barrel", "ring", "bow", "tassel", "not yet seen"]
+  expect tab.texts("The tassel in your theory") == ["second place"]
+  tab.type("Try a number", "4")
+  expect tab.attribute(css(".tried .cord"), "aria-label") == "1 tassel, 1 unknown knot"
+  tab.click("Hint")
+  expect tab.value("Grains in the pile") == "4"
+
+  offer(tab, [4])
+  expect tab.is_visible("7 offerings left") and tab.value("Meaning of the diamond") == "less"
+  expect tab.texts("The diamond in your theory") == ["no meaning"]
+  expect tab.texts("The tassel in your theory") == ["second place"]
+  expect tab.texts(css(".fit")) == ["fits", "fits", "might fit"]
+}
+
+test "the tenth pile can be taken back however the wall is hung, and isn't counted at the end" {
+  tab = land_on(vamoni)
+  offer(tab, [1, 5, 4, 12, 20, 100, 19, 24, 2, 30])
+  tab.click("Hang by size")
+  expect is_lit(tab)
+  tab.click("Take back 30")
+  expect tab.is_visible("1 offering left") and not is_lit(tab)
+  expect question(tab).contains("The test may use something that your cords don’t show.")
+  offer(tab, [3])
+  expect wall_says(tab).ends_with("Can you see it?")
+  tab.click("Go to the storehouse")
+  read_as(tab, 29, 48, 69)
+  tie(tab, "diamond ring ring seed bow")
+  tab.click("Show the keeper")
+  expect tab.attribute(css("main"), "data-stage") == "won"
+  expect tab.is_visible("You used 10 offerings and 1 try.")
+}
+
+test "a cord that she's still tying leaves her hands for good" {
+  tab = land_on(rukahi)
+  offer(tab, [9, 38, 9])
+  expect take_back_buttons(tab) == ["Take back 38"]
+  tab.type("Grains in the pile", "149")
+  tab.click("Offer the pile")
+  wait(900ms)
+  expect tab.count(css(".in-hand [data-knot]")) == 2
+  tab.click("Take back 149")
+  always(() => knots_in(tab, ".in-hand") == "", () => wait(7s))
+  expect on_the_wall(tab) == ["9", "38"]
+  expect wall_says(tab).starts_with("6 of the islands’ 884 ways of counting fit these cords.")
+}
+
+test "she keeps hold of a cord that isn't the one taken back" {
+  tab = land_on(vamoni)
+  offer(tab, [19, 6, 19])
+  tab.click("Take back 6")
+  expect on_the_wall(tab) == ["19"] and knots_in(tab, ".in-hand") == "ring barrel"
+}
+
+test "a bare wall is unfinished work once a pile has been taken back, and the next visit has its own" {
+  tab = land_on(nirimo)
+  offer(tab, [7])
+  tab.click("Take back 7")
+  expect on_the_wall(tab) == [] and tab.is_visible("10 offerings left")
+  tab.click("New island")
+  expect tab.has_text(css("dialog"), "You’ll lose your unfinished game on Nirimo.")
+  tab.click(css(".levels button", showing: "Gentle"))
+  tab.visit("/?island=gentle-6")
+  offer(tab, [7])
+  expect tab.has_text(css("hgroup"), "Nirimo") and take_back_buttons(tab) == ["Take back 7"]
+}
+
+// The page wrote this before a pile could be taken back.
+const old_save = `{"game":{"island":{"level":"fiendish","number":290},"asked":[1,19,24],`
+  + `"attempts":[],"has_seen_trial":false},"notes":{"guesses":{},"jottings":""},`
+  + `"draft":{"readings":{},"knots":[]},"deciphered":[]}`
+
+test "an older save hasn't used it, and one from the storehouse keeps its test" {
+  tab = open_blank_tab()
+  tab.store(:local, storage_key, old_save)
+  tab.visit("/")
+  expect take_back_buttons(tab) == ["Take back 24"]
+
+  tab.store(:local, storage_key, old_save.replace("false", "true"))
+  tab.reload()
+  expect on_the_wall(tab) == ["1", "19", "24"] and take_back_buttons(tab) == []
+  read_as(tab, 29, 48, 69)
+  tie(tab, "diamond ring ring seed bow")
+  tab.click("Show the keeper")
+  expect tab.attribute(css("main"), "data-stage") == "won"
+}
