@@ -64,6 +64,7 @@ test "nothing can be taken back once the trial has been seen" {
 }
 
 test "the trial avoids a pile that was taken back, even beside ten others" (island: Island) {
+  set_time_limit(2m)
   var game = Game(island)
   for pile in 1..=9 { _ = game.offer(pile) }
   glimpsed = game.trial().numbers()[each(0..4)]

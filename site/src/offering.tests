@@ -1,9 +1,10 @@
+import json
 import test_tabs { BrowserTab, css, open_blank_tab, open_tab, wait }
 import ./helpers {
   choose, give, is_lit, knots_in, land_on, namoni, nirimo, offer, question, read_as, rukahi, speech,
   tie, vamoni, wall_says,
 }
-import ./journal { storage_key }
+import ./journal { Journal, storage_key }
 
 with test_tabs
 
@@ -109,6 +110,72 @@ test "a bare wall is unfinished work once a pile has been taken back, and the ne
   tab.visit("/?island=gentle-6")
   offer(tab, [7])
   expect tab.has_text(css("hgroup"), "Nirimo") and take_back_buttons(tab) == ["Take back 7"]
+}
+
+fn saved(tab: BrowserTab) -> Journal {
+  json.decode<Journal>(tab.stored(:local, storage_key) else "")
+}
+
+type Elsewhere = offers_another | enters_storehouse | takes_it_back | offers_it_again | sails_on
+
+// The tab shows Nirimo's cords for 5 and 30. This returns what another tab has saved since.
+fn move_on(tab: BrowserTab, move: Elsewhere, is_heard: Bool) -> Journal {
+  var journal = saved(tab)
+  match move {
+    :offers_another => expect journal.offer(96) == :accepted
+    :enters_storehouse => journal.enter_storehouse(journal.game)
+    :takes_it_back => expect journal.take_back(nirimo, 30)
+    :offers_it_again => expect journal.take_back(nirimo, 30) and journal.offer(30) == :accepted
+    :sails_on => expect journal.sail_to(vamoni, nirimo) and journal.offer(30) == :accepted
+  }
+
+  tab.store(:local, storage_key, json.encode(journal), is_heard: is_heard)
+  journal
+}
+
+test "a tab that's behind takes nothing back, and shows the game that's there now" {
+  cases: List<(Elsewhere, List<Text>, List<Text>)> = [
+    (:offers_another, ["5", "30", "96"], ["Take back 96"]),
+    (:enters_storehouse, ["5", "30"], []),
+    (:takes_it_back, ["5"], []),
+    (:offers_it_again, ["5", "30"], []),
+    (:sails_on, ["30"], ["Take back 30"]),
+  ]
+
+  (move, cords, buttons) = cases[each(0..5)]
+  tab = land_on(nirimo)
+  offer(tab, [5, 30])
+  journal = move_on(tab, move, false)
+  tab.click("Take back 30")
+  expect saved(tab) == journal and not speech(tab).contains("Take your")
+  expect on_the_wall(tab) == cords and take_back_buttons(tab) == buttons
+}
+
+test "a cord that another tab takes back leaves her hands in this one too" {
+  tab = land_on(vamoni)
+  other = open_tab("/")
+  offer(tab, [19])
+  expect knots_in(tab, ".in-hand") == "ring barrel"
+  other.click("Take back 19")
+  expect knots_in(tab, ".in-hand") == "" and not speech(tab).contains("19")
+  expect take_back_buttons(tab) == [] and tab.is_visible("10 offerings left")
+}
+
+test "a question about complete cords doesn't lead to the test once one has been taken back" {
+  tab = land_on(namoni)
+  offer(tab, [48, 4, 125])
+  tab.click("Go to the storehouse")
+  open_tab("/").click("Take back 125")
+  tab.click("I’m ready")
+  expect tab.is_visible("8 offerings left") and question(tab).contains("The test may use something")
+}
+
+test "she doesn't go on refusing to untie another after another tab has started afresh" {
+  tab = land_on(nirimo)
+  offer(tab, [7])
+  tab.click("Take back 7")
+  tab.store(:local, storage_key, json.encode(Journal(nirimo)))
+  expect speech(tab).starts_with("Bring me grain")
 }
 
 // The page wrote this before a pile could be taken back.
