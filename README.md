@@ -36,8 +36,9 @@ has a cord, until it's been used or the storehouse has been entered, and it asks
   has its own, and an older save hasn't used it.
 - **Other tabs.** If another tab has used it, sailed on or entered the storehouse, or the pile named is no
   longer the last, pressing only shows the game that's there now.
-- **The focus** goes to "Grains in the pile" when the button goes. A finger's tap doesn't move it there,
-  since that would bring up a phone's keyboard.
+- **The focus** goes to "Grains in the pile" when the button goes, and an Enter that's still held offers
+  nothing. A finger's tap doesn't move it there, since that would bring up a phone's keyboard. If another
+  tab's voyage replaces the whole game, the focus is lost, as it is from any control.
 
 ## Your theory
 

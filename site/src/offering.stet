@@ -1,4 +1,5 @@
 // Where the player measures out a pile and hands it over.
+import browser
 import ./grammar { Quantity, largest }
 import ./lesson { hint, most_offerings }
 import ./scene { Scene }
@@ -36,10 +37,6 @@ pub view Offering() {
     })
   }
 
-  fn take_back(named: Quantity) {
-    if session.take_back(named) { say("Take your {named} back, then. I will untie no other.") }
-  }
-
   fn ask_for_hint() {
     if hint(session.language.grammar, session.visit.asked) is some(suggested) {
       @pile = suggested
@@ -64,20 +61,46 @@ pub view Offering() {
           value={@pile else 1}
           on.input={@pile = value}
         />
-        <input id="pile" type="number" min="1" max={largest} required value={edit @pile}/>
+        // An Enter that's held on "Take back" repeats here, and mustn't offer that pile again.
+        <input
+          id="pile"
+          type="number"
+          min="1"
+          max={largest}
+          required
+          value={edit @pile}
+          on.keydown.enter={if event.repeat { event.prevent_default() }}
+        />
       </div>
       <div class="choices">
         <button class="primary" disabled={@piles_left == 0}>"Offer the pile"</button>
         <button type="button" disabled={@piles_left == 0} on.click={ask_for_hint()}>"Hint"</button>
       </div>
       <div class="allowance">
-        if session.visit.pile_to_take_back() is some(last) {
-          <button type="button" on.click={take_back(last)}>"Take back {last}"</button>
-        }
+        <TakeBack on.taken={say("Take your {value} back, then. I will untie no other.")}/>
         <p class="left">"{@piles_left.with_noun("offering", "offerings")} left"</p>
       </div>
     </form>
   </section>
+}
+
+view TakeBack(on.taken: Quantity) {
+  fn press(pile: Quantity, is_by_finger: Bool) {
+    shown = session.visit.island
+    if session.take_back(pile) { on.taken(pile) }
+
+    // The storehouse takes the focus itself, and on a phone the field would bring up the keyboard.
+    is_gone = session.visit.island != shown or session.visit.pile_to_take_back() is none
+    if is_gone and session.stage == :offering and not is_by_finger { Window.focus("pile") }
+  }
+
+  // If another tab removes the button while it has the focus, this gets it and passes it on. A
+  // pointer doesn't focus either of them.
+  <div tabindex="-1" on.focus={Window.focus("pile")} on.mousedown={event.prevent_default()}>
+    if session.visit.pile_to_take_back() is some(pile) {
+      <button type="button" on.click={press(pile, event.touch)}>"Take back {pile}"</button>
+    }
+  </div>
 }
 
 fn greeting(cords_tied: Int) -> Text {

@@ -178,6 +178,62 @@ test "she doesn't go on refusing to untie another after another tab has started 
   expect speech(tab).starts_with("Bring me grain")
 }
 
+test "a keyboard player's focus goes to the pile when the button goes" {
+  tab = land_on(nirimo)
+  offer(tab, [5, 30])
+  tab.focus("Hint")
+  tab.press("tab")
+  expect tab.is_focused("Take back 30")
+  tab.press(each("enter", "space"))
+  expect tab.is_focused("Grains in the pile") and on_the_wall(tab) == ["5"]
+}
+
+test "an Enter that's still held down doesn't offer the pile again" {
+  tab = land_on(nirimo)
+  offer(tab, [5, 30])
+  tab.focus("Take back 30")
+  tab.key_down("enter")
+  tab.key_repeat("enter")
+  tab.key_up("enter")
+  expect on_the_wall(tab) == ["5"]
+  tab.press("enter")
+  expect on_the_wall(tab) == ["5", "30"]
+}
+
+test "the focus isn't lost when another tab has moved on" {
+  cases: List<(Elsewhere, Text)> = [
+    (:offers_another, "Take back 96"),
+    (:enters_storehouse, "The storehouse"),
+    (:takes_it_back, "Grains in the pile"),
+  ]
+
+  (move, focused) = cases[each(0..3)]
+  is_heard = each(true, false)
+  tab = land_on(nirimo)
+  offer(tab, [5, 30])
+  tab.focus("Take back 30")
+  _ = move_on(tab, move, is_heard)
+  if not is_heard { tab.press("enter") }
+  expect tab.is_focused(if move == :enters_storehouse { css("#storehouse") } else { focused })
+}
+
+test "nor is it lost when pressing shows another island" {
+  tab = land_on(nirimo)
+  offer(tab, [5, 30])
+  _ = move_on(tab, :sails_on, false)
+  tab.press_in("Take back 30", "enter")
+  expect tab.has_text(css("hgroup"), "Vamoni") and tab.is_focused("Grains in the pile")
+}
+
+test "a finger's tap doesn't focus the field, which would bring up a phone's keyboard" {
+  tab = open_blank_tab()
+  tab.add_touch_screen()
+  tab.visit("/")
+  tab.tap("Offer the pile")
+  tab.tap("Take back 7")
+  expect on_the_wall(tab) == [] and not tab.is_focused("Grains in the pile")
+}
+
 // The page wrote this before a pile could be taken back.
 const old_save = `{"game":{"island":{"level":"fiendish","number":290},"asked":[1,19,24],`
   + `"attempts":[],"has_seen_trial":false},"notes":{"guesses":{},"jottings":""},`
