@@ -4,8 +4,9 @@ form { display: grid; gap: 0.6rem; padding: 0 1.1rem 1rem }
 .choices { display: grid; grid-template-columns: 1fr 6rem; gap: 1rem }
 .left, small { margin: 0; color: var(--faded); text-align: center }
 
-/* This is as tall without "Take back", so that the button can't slide under a double click. */
-.allowance { display: flex; gap: 0.6rem; align-items: center; min-height: 2.75rem }
+/* This is as tall without "Take back", so that the page doesn't jump as the button comes and goes. */
+.allowance { display: flex; align-items: center; min-height: 2.75rem }
+.allowance button { margin-right: 0.6rem }
 .left { flex: 1 }
 
 /* On a tablet the panel has the whole width, so the picture goes beside the form. */

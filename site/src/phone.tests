@@ -41,6 +41,18 @@ test "a four-character guess touches neither the next cord nor the total's handl
   }
 }
 
+test "the widest button to take a pile back touches nothing, and has its room kept for it" {
+  tab = land_on(vamoni)
+  tab.resize(each(340, 600), 700)
+  height = tab.bounding_box(css("form")).height
+  offer(tab, [150])
+  expect tab.bounding_box(css("form")).height == height
+  (above, button) = (tab.bounding_box("Offer the pile"), tab.bounding_box("Take back 150"))
+  expect button.x == above.x and button.y > above.y + above.height + 1.0
+  expect_apart(tab, ".panel", "button, input, .left")
+  expect not tab.overflows_horizontally(css("html"))
+}
+
 const on_the_wall = "{on_cords}, .tag, .fit"
 
 test "the widest chalk that a theory can give touches nothing" {
