@@ -24,7 +24,8 @@ It's written in Stet, whose pages are experimental. It has only been tried in Ch
 ## Taking back a pile
 
 "Take back 30", under "Offer the pile", names the last pile that she accepted. It's there while the wall
-has a cord, until it's been used or the storehouse has been entered, and it asks no question.
+has a cord, until it's been used or the storehouse has been entered, and it asks no question. The second
+click of a double click is ignored, since the button may have moved under it, or have been renamed.
 
 - **What it does.** The cord leaves the wall and her hands, and the offering comes back. If she's holding
   another cord, she keeps that one. The pile may be offered again, at the usual cost.

@@ -85,20 +85,22 @@ pub view Offering() {
 }
 
 view TakeBack(on.taken: Quantity) {
-  fn press(pile: Quantity, is_by_finger: Bool) {
+  fn press(pile: Quantity, click: PointerEvent) {
+    // A double click may have begun on "Offer the pile", or when this named another pile.
+    if click.click_count > 1 { return }
     shown = session.visit.island
     if session.take_back(pile) { on.taken(pile) }
 
     // The storehouse takes the focus itself, and on a phone the field would bring up the keyboard.
     is_gone = session.visit.island != shown or session.visit.pile_to_take_back() is none
-    if is_gone and session.stage == :offering and not is_by_finger { Window.focus("pile") }
+    if is_gone and session.stage == :offering and not click.touch { Window.focus("pile") }
   }
 
   // If another tab removes the button while it has the focus, this gets it and passes it on. A
   // pointer doesn't focus either of them.
   <div tabindex="-1" on.focus={Window.focus("pile")} on.mousedown={event.prevent_default()}>
     if session.visit.pile_to_take_back() is some(pile) {
-      <button type="button" on.click={press(pile, event.touch)}>"Take back {pile}"</button>
+      <button type="button" on.click={press(pile, event)}>"Take back {pile}"</button>
     }
   </div>
 }

@@ -151,6 +151,16 @@ test "a tab that's behind takes nothing back, and shows the game that's there no
   expect on_the_wall(tab) == cords and take_back_buttons(tab) == buttons
 }
 
+test "a double click doesn't take back the pile that its first click brought to light" {
+  tab = land_on(nirimo)
+  offer(tab, [5, 30])
+  _ = move_on(tab, :offers_another, false)
+  tab.double_click("Take back 30")
+  expect on_the_wall(tab) == ["5", "30", "96"]
+  tab.double_click("Take back 96")
+  expect on_the_wall(tab) == ["5", "30"]
+}
+
 test "a cord that another tab takes back leaves her hands in this one too" {
   tab = land_on(vamoni)
   other = open_tab("/")
