@@ -13,7 +13,10 @@ pub view Guide(on.close) {
   <dialog.Dialog class="guide" aria-labelledby="guide" on.close={on.close()}>
     <h2 id="guide" tabindex="-1" autofocus>"The keepers’ craft"</h2>
     <ol>
-      <li>"Offer up to {most_offerings} piles of 1 to {largest} grains, and study the cords."</li>
+      <li>
+        "Offer up to {most_offerings} piles of 1 to {largest} grains, and study the cords. "
+        "Once a visit, “Take back” undoes your last offering."
+      </li>
       <li>"In the storehouse, read three old harvests and tie their total. You get two tries."</li>
     </ol>
     <p>

@@ -17,3 +17,9 @@ test "the guide explains a theory's controls and marks" with test_tabs {
     expect tab.has_text(css(".guide"), control)
   }
 }
+
+test "the guide says that a pile can be taken back" with test_tabs {
+  tab = open_tab("/")
+  tab.click("How to play")
+  expect tab.has_text(css(".guide"), "Once a visit, “Take back” undoes your last offering.")
+}
