@@ -68,7 +68,14 @@ pub fn Theory.give(edit self, knot: Knot, meaning: Sign?) {
 }
 
 // Any other knot loses its meaning.
-pub fn Theory.keep_only(edit self, knots: [Knot]) { @knots.retain((_, knot) => knots.has(knot)) }
+pub fn Theory.keep_only(edit self, knots: [Knot]) {
+  claim @choices == old @choices
+  claim every knot: Knot {
+    @meaning(knot) == if knots.has(knot) { old @meaning(knot) } else { none }
+  }
+
+  @knots.retain((_, knot) => knots.has(knot))
+}
 
 pub fn Theory.tie(self, quantity: Quantity) -> Sketch {
   @choices.grammar().spell(quantity).map(sign => @knot(sign))
