@@ -87,8 +87,9 @@ it should is only tested, for every number in all 884 grammars, against a second
 cord's knots are spaced out in order. That the dyes are far apart, that the shapes differ in Chromium,
 and that a screen reader's description has the whole cord, are only tested.
 
-**The final test avoids the numbers that were asked.** This is proved of its three harvests and of their
-total. So is that the total is their sum, that the four differ, and that they stay the same once seen.
+**The final test avoids the numbers that were asked, even one that was taken back.** This is proved of its
+three harvests and of their total. So is that the total is their sum, that the four differ, and that they
+stay the same once seen.
 Avoiding the player's piles comes first, so the test needn't use every one of its island's twists.
 
 **The final test uses only features that the player could have uncovered.** It may use anything that some
@@ -161,16 +162,28 @@ of 16 knots, and older saves are only tested.
 **A game is won just when a try has the three harvests and the keeper's own cord for the total,** and is
 lost just when two tries haven't. This is proved, and so are these:
 
-- A game has at most ten offerings and two tries. A repeated pile or answer costs nothing, and no pile is
-  accepted once the test has been seen.
+- A game has at most ten cords on the wall, and two tries. A repeated pile or answer costs nothing, and no
+  pile is accepted once the test has been seen.
 - The answer that's marked is the one that the player put together, and the basket has every knot that a
   total could need. Reading a number from what's typed, and untying or moving a knot, are only tested.
-- No method of a game takes back a pile or a try, or changes a win or a loss. Nor does a method of the
-  journal, unless it leaves the island. That the page changes the journal only by those methods isn't
-  proved.
+- No method of a game takes back a try, changes a win or a loss, or takes back a pile except as below. Nor
+  does a method of the journal, unless it leaves the island. That the page changes the journal only by
+  those methods isn't proved.
 - Sailing loses nothing of an unfinished game, not even a jotting, unless the player agreed to give
   up that island's game. That the page asks them first is only tested.
 - Handing in an answer counts the island as deciphered just when the game is won, and only once.
+
+**At most one pile is taken back in a visit, and none once the storehouse has been entered.** This is
+proved, and so are these:
+
+- A pile is taken back just when it's the last on the wall of the island that was shown, the storehouse
+  hasn't been entered, and none has been taken back on this visit. Otherwise nothing changes.
+- Only that cord leaves the wall, and the notes stay. The theory keeps its choices, and loses just the
+  meanings of knots that no cord left on the wall has.
+- Nothing else uses up the chance, and sailing to another island renews it.
+
+When the button shows, that it asks for the pile that it names, her hands and her words, what the page
+then says of the wall, the focus, older saves, and that it touches nothing at 340 wide are only tested.
 
 **A second visit to an island starts afresh,** even after a loss, and a win on it counts as deciphered,
 once. That it starts afresh is only tested.
