@@ -71,39 +71,59 @@ meanings that those choices use. "Rub it out" removes the theory, and without on
 
 ## The rules, and how they're kept
 
-The proofs are about the rules' functions. That the page calls them with the right values, and draws
-what they return, is only tested. They cover calls that return. Working out an island's cords, its test
-and the stage of a game is also proved to end without a panic, unless the stack or memory runs out.
-Elsewhere, indexes and sums are checked at run time. So is a save as it's loaded, and one with too many
-piles or tries, or a pile that's repeated or out of range, gives a new game.
+These limits go for every rule below:
 
-**Each number from 1 to 150 has exactly one cord, which reads back as that number.** This is proved for
-every grammar and every assignment of knots. So is that its signs add up to the number, by a separate
-definition of what each is worth, that no two numbers share a cord, that no cord is bare, and that a
-grammar uses no sign for a twist that it lacks. That it subtracts, bundles and counts dozens just where
-it should is only tested, for every number in all 884 grammars, against a second way of spelling.
+- **The proofs are about the rules, and not the page.** That the page gives the rules the right values,
+  changes the game only through them, and draws what they answer, is only tested. So are saving, older saves,
+  links, and two tabs at once.
+- **A proof says nothing of a step that crashes.** Working out an island's cords, its test and the stage of a
+  game is proved to finish without crashing, unless the stack or memory runs out. Elsewhere, indexes and sums
+  are checked as the page runs.
+- **A save is checked as it's loaded.** One that can't be read gives a new game, with no message. So does one
+  with too many piles or tries, or with a pile that's repeated or out of range.
 
-**No two knots look alike.** It's proved that no two share a dye, or a strand as it's written, and that a
-cord's knots are spaced out in order. That the dyes are far apart, that the shapes differ in Chromium,
-and that a screen reader's description has the whole cord, are only tested.
+### The cords
 
-**The final test avoids the numbers that were asked, even one that was taken back.** This is proved of its
-three harvests and of their total. So is that the total is their sum, that the four differ, and that they
-stay the same once seen.
-Avoiding the player's piles comes first, so the test needn't use every one of its island's twists.
+**Each number from 1 to 150 has exactly one cord, which reads back as that number.**
 
-**The final test uses only features that the player could have uncovered.** It may use anything that some
-ten piles could have shown, whichever ones the player chose, since choosing well is the puzzle.
-It's proved that each island has a *lesson* of at most ten piles, none of them in the test. Their cords
-have every kind of knot that the test's do, and as many beads, up to three. If the test has an empty
-place, or a cord with a right way up, so does the lesson. That no cord has a fourth bead, and that each
-lesson rules out the other 883 grammars, as by showing how far subtraction reaches, are only tested,
-for all 884.
+- *Proved,* for every way of counting and every choice of knots: that rule, and that a cord's knots add up to
+  its number. No two numbers share a cord, no cord is bare, and she has no knot for a twist that she lacks.
+- *Only tested,* for every number in all 884 ways: she subtracts, bundles and counts dozens just where she
+  should, and ties the knots in the right order. No cord has a fourth bead, or over 16 knots, which is as
+  many as the player may tie.
+
+**No two knots look alike.**
+
+- *Proved:* no two have the very same dye or strand, and a cord's knots are spaced out in order.
+- *Only tested:* the dyes are far apart, the shapes differ in Chromium, and a screen reader is told the
+  whole cord.
+
+### The final test
+
+**It avoids the numbers that were asked on this visit, even one that was taken back.**
+
+- *Proved:* that rule, for the three harvests and their total. The total is their sum, the four numbers
+  differ, and they stay the same once seen.
+- *Only tested,* with one set of piles for each way of counting: the test has each of its island's twists.
+  With other piles it may not, since avoiding them comes first.
+
+The next two rules are proved for these *features* of a cord: each kind of knot, its first three beads, an
+empty place, and having a right way up. **They aren't proved for how two kinds of knot go together on one
+cord,** and there the second rule is broken today. A total may need both minus one and a dozen, in an order
+that no cord has shown. See bug 1 in [REVIEWS.md](REVIEWS.md).
+
+**It uses only features that the player could have uncovered.** It may use anything that some ten piles could
+have shown, whichever ones the player chose, since choosing well is the puzzle.
+
+- *Proved:* each island has a *lesson* of at most ten piles, whose cords show every feature that the test
+  uses. None of those piles is in the test.
+- *Only tested,* for all 884 ways of counting: the lesson rules out the other 883, as by showing how far
+  subtraction reaches.
 
 **While a pile is left, the page urges the player to the storehouse only if their cords show everything
 that the test could use, and warns them before they go if they don't.** The cords are *complete* when
-Hint has nothing left to suggest: only one way of counting fits, and they show every knot and every other
-feature that the island has. Until the player enters the storehouse:
+Hint has nothing left to suggest: only one way of counting fits, and they show every feature that the island
+has. Until the player enters the storehouse:
 
 - The wall asks "Can you see it?" only when the cords are complete. If one way fits and they aren't, it
   says that they don't show all of it. From the first pile on, it also counts any unseen knots, as the
@@ -115,49 +135,53 @@ feature that the island has. Until the player enters the storehouse:
 - If another tab has sailed on, started afresh or taken a pile back, so that a cord that was shown is
   gone, going does nothing but show the game that's there now.
 
-It's proved that with a pile left, if any number's cord has a kind of knot, a bead up to the third, an
-empty place or a right way up that the player's cords lack, then the button is unlit, the wall doesn't
-ask, and the question warns. So is that with a pile left the button is lit, and the warning left out, just
-when Hint has nothing to suggest, and that the test begins only on the island and with the cords that
-were shown. Finding the ways that still fit, the number of unseen knots, the other wording, and the light
-after ten piles are only tested.
+Of that rule:
 
-**The warnings give no answer away.** They're worked out from the island's way of counting and the
-player's piles alone, by a function that's given neither the test nor the island's knots. They're written
-from three counts and whether the cords are complete, so they name no knot and no pile. That follows from
-the types, and has no claim of its own.
+- *Proved,* while a pile is left: if the island has a feature that the player's cords lack, the button is
+  unlit, the wall doesn't ask, and the question warns. The button is lit, and the warning left out, just when
+  Hint has nothing to suggest.
+- *Proved:* the test begins only on the island that was shown, and with every cord that was shown.
+- *Only tested:* finding the ways that still fit, which pile Hint suggests, the number of unseen knots, the
+  other wording, and the light after ten piles.
 
-**The final test doesn't give its answers away.** It's proved that until the game is over, the chalk
-beside each knot of the test is just the player's typed guess for that knot, whatever their theory is.
-Without a theory, the same goes for the wall. It's also proved that what the keeper says of a try
-depends only on which answers were right, whether the total is some number's cord, and whether it
-has the right knots. So she never says what a cord is worth. That her words match those marks, and that
-nothing else on the page shows an answer, are only tested, on an island or two.
+**The warnings give no answer away.** They name no knot and no pile, and depend only on the island's way of
+counting and the player's piles. This has no proof of its own, but the code that writes them is given neither
+the test nor the island's knots.
+
+**The test doesn't give its answers away.**
+
+- *Proved,* until the game is over: the chalk beside each knot of the test is just the player's typed guess,
+  whatever their theory is. Without a theory, the same goes for the wall.
+- *Proved:* the keeper never says what a cord is worth. What she says of a try depends only on which answers
+  were right, whether the total is some number's cord, and whether it has the right knots.
+- *Only tested,* on an island or two: what she says is true, and nothing else on the page shows an answer.
+  "Try a number" is gone from the storehouse, and the total and the basket ignore the theory.
+
+### A theory
 
 **Until the game is over, what's said of a theory follows from it and from what the player has been shown.**
-It's proved that two keepers who have tied the same cords for the wall get the same marks and the same
-chalk, and that the notebook's knots are just those on the wall, or in the storehouse, all that she uses.
-The choices, the theory's own cords and the sentences about the marks are worked out by functions that are
-given no island, which follows from the types. That "Try a number" is gone from the storehouse, and that
-the total and the basket ignore the theory, are only tested.
 
-**A cord "fits" just when the theory ties it exactly as she did.** This is proved. So is that it "doesn't
-fit" just when no way of giving unused meanings to knots that have none would make it fit, and that a
-player who has her ways, and no wrong meaning, is never told so. The proofs take a theory's cord from the
-function that spells hers. That it spells rightly for choices that no island has is tested on generated
-ones, against the second way of spelling. These are proved too:
+- *Proved:* two keepers who have tied the same cords for the wall get the same marks and the same chalk. The
+  notebook has just the knots on the wall, or in the storehouse, all that she uses.
+- The choices, the theory's own cords and the sentences about the marks have no proof of their own, but the
+  code that works them out is given no island.
 
-- **Every island has a theory that ties all 150 of her cords.** That a player can reach it with the knots
-  in the notebook is tested, for all 884 grammars.
+**A cord "fits" just when the theory ties it exactly as she did, and every island has a theory that ties all
+150 of her cords.** Both are proved, and so are these:
+
+- A cord "doesn't fit" just when no way of giving unused meanings to knots that have none would make it fit.
+  A player who has her ways, and no wrong meaning, is never told that.
 - No knot has two meanings, no meaning has two knots, and the bead has none. A change of choices loses
   just the meanings that they stop using, and giving a meaning changes only that knot and the one that had it.
-- A new island has no theory. Changing one touches nothing else in the journal, and does nothing once the
+- A new island has no theory. Changing a theory touches nothing else that's saved. It does nothing once the
   game is over, from a tab that shows another island, or for a knot that isn't in the notebook.
-- The numbers that a theory is said to miss at the end are just those that it doesn't tie as she does,
-  in order.
+- At the end, the numbers that a theory is said to miss are just those that it doesn't tie as she does, in order.
 
-That each choice does what its words say, the worths in the chalk, the counts in the sentences, the limit
-of 16 knots, and older saves are only tested.
+*Only tested:* that each choice does what its words say, even where no island counts so, and that a player can
+reach the right theory with the knots in the notebook, for all 884 ways. The worths in the chalk, the counts
+in the sentences and the limit of 16 knots are only tested too.
+
+### A game
 
 **A game is won just when a try has the three harvests and the keeper's own cord for the total,** and is
 lost just when two tries haven't. This is proved, and so are these:
@@ -165,13 +189,14 @@ lost just when two tries haven't. This is proved, and so are these:
 - A game has at most ten cords on the wall, and two tries. A repeated pile or answer costs nothing, and no
   pile is accepted once the test has been seen.
 - The answer that's marked is the one that the player put together, and the basket has every knot that a
-  total could need. Reading a number from what's typed, and untying or moving a knot, are only tested.
-- No method of a game takes back a try, changes a win or a loss, or takes back a pile except as below. Nor
-  does a method of the journal, unless it leaves the island. That the page changes the journal only by
-  those methods isn't proved.
+  total could need.
+- During a visit, no move gives back a try, or changes a win or a loss. Only "Take back" gives back a pile.
 - Sailing loses nothing of an unfinished game, not even a jotting, unless the player agreed to give
-  up that island's game. That the page asks them first is only tested.
+  up that island's game.
 - Handing in an answer counts the island as deciphered just when the game is won, and only once.
+
+*Only tested:* reading a number from what's typed, untying or moving a knot, and that the page asks before
+sailing.
 
 **At most one pile is taken back in a visit, and none once the storehouse has been entered.** This is
 proved, and so are these:
@@ -182,28 +207,26 @@ proved, and so are these:
   meanings of knots that no cord left on the wall has.
 - Nothing else uses up the chance, and sailing to another island renews it.
 
-When the button shows, that it asks for the pile that it names, her hands and her words, what the page
-then says of the wall, the focus, older saves, and that it touches nothing at 340 wide are only tested.
+*Only tested:* when the button shows, that it asks for the pile that it names, her hands and her words, what
+the page then says of the wall, the focus, and that the button touches nothing at 340 wide.
 
 **A second visit to an island starts afresh,** even after a loss, and a win on it counts as deciphered,
 once. That it starts afresh is only tested.
 
-These are only tested:
+### Rules that are only tested
 
 - The closing explanation is enough to tie and label every number, and names no knot or place that isn't
-  used. No cord has more than 16 knots, which is as many as the player may tie. These are tried for every
-  number in every grammar.
+  used. That's tried for every number in all 884 ways, but the test already knows where minus one and a dozen
+  hang, which the explanation doesn't say. See bug 2 in REVIEWS.md.
 - The next island counts in a different way, and a hundred in a row at one level don't repeat. To keep
-  that true after island 99999, the numbers start over at the one whose grammar is due, and not at 1.
-- The test usually has each of its island's twists. That's tried for each grammar with one set of piles.
-- Hints, the count of ways that still fit, the keeper's other remarks, the marks that are shown at the
-  end, links, saving, and two tabs at once.
+  that true after island 99999, the numbers start over at the one whose way of counting is due, and not at 1.
+- The keeper's other remarks, and the marks that are shown at the end.
 - At 340 wide, no chalk touches a knot, a handle or other chalk, and the marks and the theory's fields
   stay apart. A label that might reach the next cord is squeezed, by an estimate of its width.
 
 ## The code
 
-It's in site/src. These files have the rules, with no vars or views:
+It's in site/src, where a way of counting is called a *grammar*. These files have the rules, with no vars or views:
 
 | Files | What they decide |
 |-|-|
