@@ -1,5 +1,7 @@
 import test_tabs { BrowserTab, css, open_tab, wait }
-import ./helpers { enter_storehouse, knots_in, knots_listed, land_on, offer, read_as, tie, vamoni }
+import ./helpers {
+  enter_storehouse, knots_in, knots_listed, land_on, namoni, offer, read_as, tie, vamoni,
+}
 
 with test_tabs
 
@@ -58,6 +60,33 @@ test "a knot can be dragged along the cord" {
   wait(300ms)
   tab.pointer_up()
   expect total(tab) == "seed ring bow"
+}
+
+// Unlike `click`, this presses a button that's disabled, as a player can.
+fn press_on(tab: BrowserTab, target: Str) {
+  tab.point_at(target, 8.0, 8.0)
+  tab.pointer_down()
+  tab.pointer_up()
+}
+
+// With nothing offered, Namoni's old record is 67 + 10 + 52, which is barrel, tassel, diamond.
+test "no try is spent while a knot is being moved, and the page says why" {
+  tab = land_on(namoni)
+  enter_storehouse(tab)
+  read_as(tab, 67, 10, 52)
+  tie(tab, "tassel barrel diamond")
+  if each(true, false) { tab.press_in("Move barrel", "space") } else { tab.click("Move barrel") }
+  tab.press("up")
+  for _ in 0..2 {
+    press_on(tab, "Show the keeper")
+    expect tab.count(css(".fault")) == 0
+    expect tab.is_visible("Put the knot down first: click its handle, or press Space.")
+  }
+
+  if each(true, false) { tab.press("space") } else { tab.click("Move barrel") }
+  tab.click("Show the keeper")
+  expect tab.is_visible("The record is whole again")
+  expect tab.is_visible("You used 0 offerings and 1 try.")
 }
 
 test "the cord takes sixteen knots at most" {
