@@ -48,6 +48,13 @@ pub fn land_on(island: Island) -> BrowserTab {
   tab
 }
 
+// Unlike `click`, this presses a button that's disabled, as a player can.
+pub fn press_on(tab: BrowserTab, target: Str) {
+  tab.point_at(target, 8.0, 8.0)
+  tab.pointer_down()
+  tab.pointer_up()
+}
+
 pub fn offer(tab: BrowserTab, piles: [Int]) {
   for pile in piles {
     tab.type("Grains in the pile", "{pile}")

@@ -1,6 +1,6 @@
 import test_tabs { BrowserTab, css, open_tab, wait }
 import ./helpers {
-  enter_storehouse, knots_in, knots_listed, land_on, namoni, offer, read_as, tie, vamoni,
+  enter_storehouse, knots_in, knots_listed, land_on, namoni, offer, press_on, read_as, tie, vamoni,
 }
 
 with test_tabs
@@ -60,13 +60,6 @@ test "a knot can be dragged along the cord" {
   wait(300ms)
   tab.pointer_up()
   expect total(tab) == "seed ring bow"
-}
-
-// Unlike `click`, this presses a button that's disabled, as a player can.
-fn press_on(tab: BrowserTab, target: Str) {
-  tab.point_at(target, 8.0, 8.0)
-  tab.pointer_down()
-  tab.pointer_up()
 }
 
 // With nothing offered, Namoni's old record is 67 + 10 + 52, which is barrel, tassel, diamond.

@@ -1,0 +1,100 @@
+// A try is only ever spent on the answer that's on the player's screen.
+import json
+import test_tabs { BrowserTab, css, wait }
+import ./game { Answer }
+import ./grammar { Quantity }
+import ./helpers { enter_storehouse, land_on, namoni, press_on, read_as, tie }
+import ./journal { Journal, storage_key }
+import ./language { Knot }
+import ./trial { Crop }
+
+with test_tabs
+
+const tied: List<Knot> = [:tassel, :barrel, :diamond]
+
+// This goes by where the knots are drawn, since one that's lifted keeps its place in the markup.
+fn answer_on_screen(tab: BrowserTab) -> Answer {
+  wait(1s)
+  drawn = tied.flat_map(knot => {
+    boxes = tab.bounding_boxes(css(".total .knot-icon:has([data-knot={knot.name}])"))
+    boxes.map(box => (box.y.to_int() else panic("it's on the page"), knot))
+  })
+
+  Answer {
+    readings: Crop.all.filter_map(crop => Quantity.of(try tab.value(crop.title).to_int())),
+    total: drawn.sorted_by(((depth, _)) => depth).map(((_, knot)) => knot),
+  }
+}
+
+fn tries_spent(tab: BrowserTab) -> List<Answer> {
+  saved = json.try_decode<Journal>(tab.stored(:local, storage_key) else "")
+  saved?.game.attempts else panic("the game is saved")
+}
+
+type Row = Int where 0 <= it <= 2
+
+type Gesture =
+  | click_handle(Row)
+  | nudge(Row, is_upward: Bool)
+  | start_dragging(Row, onto: Row)
+  | let_go
+  | space
+  | escape
+  | misread
+
+type Gestures = List<Gesture> where it.size <= 4
+
+fn perform(tab: BrowserTab, gesture: Gesture, edit is_dragging: Bool) {
+  if is_dragging and gesture is :click_handle(_) | :start_dragging(_, _) | :let_go {
+    tab.pointer_up()
+    is_dragging = false
+  }
+
+  match gesture {
+    :click_handle(row) => press_on(tab, "Move {tied[row].name}")
+    :nudge(row, is_upward) => {
+      tab.press_in("Move {tied[row].name}", "space")
+      tab.press(if is_upward { "up" } else { "down" })
+    }
+    :start_dragging(row, onto) => {
+      tab.point_at("Move {tied[row].name}", 8.0, 8.0)
+      tab.pointer_down()
+      is_dragging = true
+      for x in [40.0, 50.0] { tab.point_at(css(".total"), x, 12.0 + 48.0 * F64(onto)) }
+    }
+    :let_go => {}
+    :space => tab.press("space")
+    :escape => tab.press("escape")
+    :misread => tab.type("Rice", "25")
+  }
+
+  wait(400ms)
+}
+
+test "whatever the player has begun, she marks what they see, or the page says why not" (
+  gestures: Gestures,
+  is_by_keys: Bool,
+) {
+  set_time_limit(5m)
+  tab = land_on(namoni)
+  tab.resize(1280, 1000)
+  enter_storehouse(tab)
+  read_as(tab, 67, 10, 52)
+  tie(tab, tied.map(knot => knot.name).join(" "))
+  var is_dragging = false
+  for gesture in gestures { perform(tab, gesture, edit is_dragging) }
+
+  seen = answer_on_screen(tab)
+  is_knot_lifted = tab.count(css(".total [aria-pressed=true]")) > 0
+  if is_by_keys or is_dragging {
+    if tab.is_enabled("Show the keeper") { tab.press_in("Show the keeper", "enter") }
+  } else {
+    press_on(tab, "Show the keeper")
+  }
+
+  if tries_spent(tab).is_empty() {
+    expect is_knot_lifted and tab.has_text(css(".storehouse footer"), "Put the knot down first")
+  } else {
+    expect tries_spent(tab) == [seen]
+  }
+}
