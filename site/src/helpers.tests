@@ -50,7 +50,8 @@ pub fn land_on(island: Island) -> BrowserTab {
 
 // Unlike `click`, this presses a button that's disabled, as a player can.
 pub fn press_on(tab: BrowserTab, target: Str) {
-  tab.point_at(target, 8.0, 8.0)
+  (box, page) = (tab.bounding_box(target), tab.bounding_box(css("main")))
+  tab.point_at(css("main"), box.x - page.x + 8.0, box.y - page.y + 8.0)
   tab.pointer_down()
   tab.pointer_up()
 }

@@ -1,4 +1,5 @@
 // The trial: three old harvests to read, and their missing total to tie.
+import extra/sortable
 import ./cord_art { CordArt }
 import ./grammar { largest }
 import ./session
@@ -10,8 +11,16 @@ const task_set = "This record is older than I am, and mice have eaten its total.
   + "Read me the three harvests, and tie their sum as I would."
 
 pub view Storehouse() {
+  live board = sortable.board(
+    [session.draft.knots],
+    tied => tied.id,
+    tied => tied.knot.name,
+    on.move: session.move_knot(value),
+  )
   live earlier = session.visit.attempts.last()
   live obstacle: Text? = match session.draft.answer() {
+    // The draft only hears of a move at the drop, so until then it isn't what the player sees.
+    _ if @board.holding is not none => "Put the knot down first, by pressing its handle again."
     none => "Read each harvest as a number from 1 to {largest}, and tie the total."
     some(answer) if @earlier == answer => "Change something before you show her again."
     some(_) => none
@@ -24,7 +33,7 @@ pub view Storehouse() {
     <KnotBasket/>
     <ol class="pegs old-record">
       for crop in Crop.all { <li><Harvest crop={crop}/></li> }
-      <li><TotalCord/></li>
+      <li><TotalCord board={@board}/></li>
     </ol>
     <footer>
       <div role="status">

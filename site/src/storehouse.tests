@@ -65,6 +65,7 @@ test "a knot can be dragged along the cord" {
 // With nothing offered, Namoni's old record is 67 + 10 + 52, which is barrel, tassel, diamond.
 test "no try is spent while a knot is being moved, and the page says why" {
   tab = land_on(namoni)
+  tab.resize(1280, 1000)
   enter_storehouse(tab)
   read_as(tab, 67, 10, 52)
   tie(tab, "tassel barrel diamond")
@@ -73,10 +74,10 @@ test "no try is spent while a knot is being moved, and the page says why" {
   for _ in 0..2 {
     press_on(tab, "Show the keeper")
     expect tab.count(css(".fault")) == 0
-    expect tab.is_visible("Put the knot down first: click its handle, or press Space.")
+    expect tab.is_visible("Put the knot down first, by pressing its handle again.")
   }
 
-  if each(true, false) { tab.press("space") } else { tab.click("Move barrel") }
+  if each(true, false) { tab.press_in("Move barrel", "space") } else { tab.click("Move barrel") }
   tab.click("Show the keeper")
   expect tab.is_visible("The record is whole again")
   expect tab.is_visible("You used 0 offerings and 1 try.")

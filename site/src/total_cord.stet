@@ -1,6 +1,7 @@
 // The cord that the player ties, and the knots that they tie it with.
 import icons { Icon }
-import extra/sortable { Sortable }
+import extra/sortable
+import ./draft { TiedKnot }
 import ./knot_art { KnotIcon }
 import ./session
 
@@ -23,16 +24,10 @@ pub view KnotBasket() {
   </div>
 }
 
-pub view TotalCord() {
+pub view TotalCord(board: sortable.board<TiedKnot, Int>) {
   <b class="tag">"Total"</b>
   <div class="total" tabindex="-1">
-    <Sortable
-      items={session.draft.knots}
-      id={tied => tied.id}
-      name={tied => tied.knot.name}
-      label="Your total"
-      on.move={session.move_knot(value)}
-    >
+    <sortable.Column board={board} index={0} label="Your total">
       view row(tied) {
         place = 1 + (session.draft.knots.find(tied) else 0)
         <KnotIcon knot={tied.knot}/>
@@ -45,7 +40,7 @@ pub view TotalCord() {
           <Icon name={icons.x}/>
         </button>
       }
-    </Sortable>
+    </sortable.Column>
   </div>
   if session.draft.knots.is_empty() {
     <p>"Pick knots from above to tie them here. Drag one to move it."</p>

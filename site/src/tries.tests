@@ -1,5 +1,6 @@
 // A try is only ever spent on the answer that's on the player's screen.
 import json
+import random { Rng }
 import test_tabs { BrowserTab, css, wait }
 import ./game { Answer }
 import ./grammar { Quantity }
@@ -21,7 +22,7 @@ fn answer_on_screen(tab: BrowserTab) -> Answer {
   })
 
   Answer {
-    readings: Crop.all.filter_map(crop => Quantity.of(try tab.value(crop.title).to_int())),
+    readings: Crop.all.filter_map(crop => Quantity.of(try tab.value(crop.title).trim().to_int())),
     total: drawn.sorted_by(((depth, _)) => depth).map(((_, knot)) => knot),
   }
 }
@@ -42,7 +43,9 @@ type Gesture =
   | escape
   | misread
 
-type Gestures = List<Gesture> where it.size <= 4
+fn handle(row: Row) -> Text {
+  css(".total :nth-child({row + 1} of .sortable-row) [aria-pressed]")
+}
 
 fn perform(tab: BrowserTab, gesture: Gesture, edit is_dragging: Bool) {
   if is_dragging and gesture is :click_handle(_) | :start_dragging(_, _) | :let_go {
@@ -51,13 +54,13 @@ fn perform(tab: BrowserTab, gesture: Gesture, edit is_dragging: Bool) {
   }
 
   match gesture {
-    :click_handle(row) => press_on(tab, "Move {tied[row].name}")
+    :click_handle(row) => press_on(tab, handle(row))
     :nudge(row, is_upward) => {
-      tab.press_in("Move {tied[row].name}", "space")
+      tab.press_in(handle(row), "space")
       tab.press(if is_upward { "up" } else { "down" })
     }
     :start_dragging(row, onto) => {
-      tab.point_at("Move {tied[row].name}", 8.0, 8.0)
+      tab.point_at(handle(row), 8.0, 8.0)
       tab.pointer_down()
       is_dragging = true
       for x in [40.0, 50.0] { tab.point_at(css(".total"), x, 12.0 + 48.0 * F64(onto)) }
@@ -71,22 +74,34 @@ fn perform(tab: BrowserTab, gesture: Gesture, edit is_dragging: Bool) {
   wait(400ms)
 }
 
-test "whatever the player has begun, she marks what they see, or the page says why not" (
-  gestures: Gestures,
-  is_by_keys: Bool,
-) {
+fn draw_gesture(edit rng: Rng) -> Gesture {
+  (row, other) = (Row(rng.below(3)), Row(rng.below(3)))
+  match rng.below(8) {
+    0 => :click_handle(row)
+    1 | 2 => :nudge(row, is_upward: row > other)
+    3 => :start_dragging(row, onto: other)
+    4 => :let_go
+    5 => :space
+    6 => :escape
+    else => :misread
+  }
+}
+
+// Each run needs Chromium for a second or two, so this draws fewer than a test's parameters would.
+test "whatever the player has begun, she marks what they see, or the page says why not" {
   set_time_limit(5m)
+  var rng = random.new(each(0..40))
   tab = land_on(namoni)
   tab.resize(1280, 1000)
   enter_storehouse(tab)
   read_as(tab, 67, 10, 52)
   tie(tab, tied.map(knot => knot.name).join(" "))
   var is_dragging = false
-  for gesture in gestures { perform(tab, gesture, edit is_dragging) }
+  for _ in 0..rng.between(1, 4) { perform(tab, draw_gesture(edit rng), edit is_dragging) }
 
   seen = answer_on_screen(tab)
   is_knot_lifted = tab.count(css(".total [aria-pressed=true]")) > 0
-  if is_by_keys or is_dragging {
+  if is_dragging or rng.below(2) == 0 {
     if tab.is_enabled("Show the keeper") { tab.press_in("Show the keeper", "enter") }
   } else {
     press_on(tab, "Show the keeper")
