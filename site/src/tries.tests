@@ -4,7 +4,8 @@ import random { Rng }
 import test_tabs { BrowserTab, css, wait }
 import ./game { Answer }
 import ./grammar { Quantity }
-import ./helpers { enter_storehouse, land_on, namoni, press_on, read_as, tie }
+import ./helpers { enter_storehouse, land_on, namoni, press_on, read_as, tie, vamoni }
+import ./island { Island }
 import ./journal { Journal, storage_key }
 import ./language { Knot }
 import ./trial { Crop }
@@ -112,4 +113,48 @@ test "whatever the player has begun, she marks what they see, or the page says w
   } else {
     expect tries_spent(tab) == [seen]
   }
+}
+
+fn with_answer(island: Island, cord: [Knot]) -> Journal {
+  var journal = Journal(island)
+  journal.enter_storehouse(journal.game)
+  for crop in Crop.all {
+    journal.draft.readings[crop.name] = "{journal.game.trial().harvest(crop)}"
+  }
+
+  for knot in cord { journal.draft.tie(knot) }
+  journal
+}
+
+// The tab shows the right answer, and hasn't heard that `saved` has taken its place.
+fn left_behind(saved: Journal) -> BrowserTab {
+  tab = land_on(namoni)
+  tab.store(:local, storage_key, json.encode(with_answer(namoni, [:barrel, :tassel, :diamond])))
+  tab.store(:local, storage_key, json.encode(saved), is_heard: false)
+  tab
+}
+
+test "a tab that's behind doesn't spend a try on another tab's answer, and says why" {
+  var misread = with_answer(namoni, [:barrel, :tassel, :diamond])
+  misread.draft.readings["rice"] = "25"
+  tab = left_behind([misread, with_answer(namoni, tied), with_answer(vamoni, tied)][each(0..3)])
+  tab.click("Show the keeper")
+  expect tries_spent(tab) == []
+  expect tab.is_visible("Another tab has changed this game, so she marked nothing.")
+}
+
+test "nor does the rest of a double click or a held Enter, which began on the answer before" {
+  tab = left_behind(with_answer(namoni, tied))
+  if each(true, false) {
+    tab.double_click("Show the keeper")
+  } else {
+    tab.focus("Show the keeper")
+    tab.key_down("enter")
+    tab.key_repeat("enter")
+    tab.key_up("enter")
+  }
+
+  expect tries_spent(tab) == []
+  tab.click("Show the keeper")
+  expect tries_spent(tab) == [Answer { readings: [67, 10, 52], total: tied }]
 }
