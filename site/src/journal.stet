@@ -85,7 +85,8 @@ pub fn Journal.enter_storehouse(edit self, shown: Game) {
   }
 }
 
-pub fn Journal.hand_in(edit self) {
+// `shown` is what the player had in front of them.
+pub fn Journal.hand_in(edit self, shown: Journal) {
   // What's marked is what the player wrote down.
   claim if old @draft.answer() is some(answer) and old @game.stage() == :storehouse {
     @game.attempts.has(answer)
@@ -94,6 +95,12 @@ pub fn Journal.hand_in(edit self) {
   claim every answer in @game.attempts {
     old @game.attempts.has(answer) or old @draft.answer() == answer
   }
+
+  // A try is only spent on the answer that they saw, in the game that they saw.
+  claim @game.attempts == old @game.attempts
+    or (old @game == shown.game
+      and shown.draft.answer() is some(seen)
+      and @game.attempts == shown.game.attempts + [seen])
 
   // An island counts as deciphered just when it's won, and only once.
   claim if @game.stage() == :won and not old @deciphered.has(@game.island) {

@@ -82,7 +82,10 @@ pub fn move_knot(move: sortable.Move<Int>) {
   @saved.change(it => move.apply(edit it.draft.knots, tied => tied.id))
 }
 
-pub fn hand_in() { @saved.change(it => it.hand_in()) }
+pub fn hand_in() {
+  shown = @saved.value
+  @saved.change(it => it.hand_in(shown))
+}
 
 pub fn sail_to(island: Island, giving_up: Island?) -> Bool {
   @saved.change(it => it.sail_to(island, giving_up))
