@@ -85,10 +85,14 @@ pub fn Journal.enter_storehouse(edit self, shown: Game) {
   }
 }
 
-// `shown` is what the player had in front of them.
-pub fn Journal.hand_in(edit self, shown: Journal) {
+// `shown` is what the player had in front of them. Another tab may have changed the game or the
+// answer since, and then this returns false.
+pub fn Journal.hand_in(edit self, shown: Journal) -> Bool {
+  claim result == (old @game == shown.game and old @draft.answer() == shown.draft.answer())
+  claim if not result { identical(self, old self) }
+
   // What's marked is what the player wrote down.
-  claim if old @draft.answer() is some(answer) and old @game.stage() == :storehouse {
+  claim if result and old @draft.answer() is some(answer) and old @game.stage() == :storehouse {
     @game.attempts.has(answer)
   }
 
@@ -103,14 +107,16 @@ pub fn Journal.hand_in(edit self, shown: Journal) {
       and @game.attempts == shown.game.attempts + [seen])
 
   // An island counts as deciphered just when it's won, and only once.
-  claim if @game.stage() == :won and not old @deciphered.has(@game.island) {
+  claim if result and @game.stage() == :won and not old @deciphered.has(@game.island) {
     @deciphered == old @deciphered + [@game.island]
   } else {
     @deciphered == old @deciphered
   }
 
+  if @game != shown.game or @draft.answer() != shown.draft.answer() { return false }
   if @draft.answer() is some(answer) { @game.hand_in(answer) }
   if @game.stage() == :won and not @deciphered.has(@game.island) { @deciphered.push(@game.island) }
+  true
 }
 
 pub type Revision = start | choose(Choice) | give(Knot, meaning: Sign?) | rub_out

@@ -50,7 +50,7 @@ test "a theory can't be changed once the game is over" (revision: Revision) {
   for crop in Crop.all { journal.draft.readings[crop.name] = "1" }
   for _ in 0..2 {
     journal.draft.tie(:bow)
-    journal.hand_in(copy journal)
+    expect journal.hand_in(copy journal)
   }
 
   journal.revise_theory(namoni, revision)

@@ -82,7 +82,7 @@ pub fn move_knot(move: sortable.Move<Int>) {
   @saved.change(it => move.apply(edit it.draft.knots, tied => tied.id))
 }
 
-pub fn hand_in() {
+pub fn hand_in() -> Bool {
   shown = @saved.value
   @saved.change(it => it.hand_in(shown))
 }

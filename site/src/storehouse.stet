@@ -1,5 +1,7 @@
 // The trial: three old harvests to read, and their missing total to tie.
+import browser
 import extra/sortable
+import widgets/toasts
 import ./cord_art { CordArt }
 import ./grammar { largest }
 import ./session
@@ -49,11 +51,24 @@ pub view Storehouse() {
             else if @earlier is none { "You have two tries." } else { "This is your last try." }
         }
       </small>
-      <button class="primary" disabled={@obstacle is not none} on.click={session.hand_in()}>
+      <button
+        class="primary"
+        disabled={@obstacle is not none}
+        on.click={show_the_keeper(event)}
+        on.keydown.enter={if event.repeat { event.prevent_default() }}
+      >
         "Show the keeper"
       </button>
     </footer>
   </section>
+}
+
+fn show_the_keeper(click: PointerEvent) {
+  // A double click, like a held Enter, may have begun when another answer was on the screen.
+  if click.click_count > 1 { return }
+  if not session.hand_in() {
+    toasts.show("Another tab has changed this game, so she marked nothing.", kind: :warning)
+  }
 }
 
 view Harvest(crop: Crop) {
