@@ -131,13 +131,19 @@ test "nor is a saved game with an eleventh pile or a third try" {
   expect json.try_decode<Game>(saved.replace(list, "{list}{extra}")) is none
 }
 
+// A game that reached the storehouse before a lesson had to settle every cord.
+fn older_game(island: Island) -> Game {
+  save = `{"island":` + json.encode(island) + `,"asked":[],"attempts":[],"has_seen_trial":true}`
+  json.try_decode<Game>(save) else panic("an older save can be read")
+}
+
 // A save or a link names only an island, and a save's ending is worked out afresh from its answers.
 // So if this changes, a game that was won may come back lost, and a link may lead somewhere else.
-test "every kind of island has the cords and the trial that it always had" {
+test "every kind of island has the cords that it always had, and an older save has its trial" {
   set_time_limit(2m)
   var puzzles = ""
   for island in one_island_of_each_kind() {
-    (language, numbers) = (island.language(), Game(island).trial().numbers())
+    (language, numbers) = (island.language(), older_game(island).trial().numbers())
     puzzles.add("{island.name()} {numbers.map(number => "{number}").join(" ")}\n")
     for quantity in 1..=150 {
       puzzles.add("{language.tie(quantity).map(knot => knot.name).join(" ")}\n")

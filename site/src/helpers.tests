@@ -22,6 +22,9 @@ pub const namoni = Island { level: :gentle, number: 57 }
 // Here beads part the places 1, 4, 24 and 96, so 96 is the first cord to have a third bead.
 pub const nirimo = Island { level: :gentle, number: 6 }
 
+// Here 72 is the only cord with both minus one and the dozen: seed, clover, tassel.
+pub const teniso = Island { level: :fiendish, number: 231 }
+
 // An island for each grammar in the catalog.
 pub fn one_island_of_each_kind() -> List<Island> {
   Level.all.flat_map(level => {
