@@ -25,7 +25,12 @@ pub spec fn is_familiar(grammar: Grammar, piles: [Quantity], quantity: Quantity)
     any pile in piles { has_a_top(grammar.spell(pile)) }
   }
 
-  are_signs_known and are_places_known and is_gap_known and is_order_known
+  // Each of these hangs at the small end, so only a cord with both can show which is further out.
+  is_small_end_known = if signs.has(:debt) and signs.has(:dozen) {
+    any pile in piles { grammar.spell(pile).has(:debt) and grammar.spell(pile).has(:dozen) }
+  }
+
+  are_signs_known and are_places_known and is_gap_known and is_order_known and is_small_end_known
 }
 
 spec fn beads_in(signs: [Sign]) -> Int { signs.count(sign => sign == :bead) }
