@@ -1,10 +1,10 @@
 // One visit to an island: the offerings, and then the trial.
 import json { Json }
-import ./fairness { is_familiar }
+import ./fairness { is_familiar, leaves_no_surprise }
 import ./grammar { Quantity }
 import ./island { Island }
 import ./language { Cord, Knot, Language, has_exactly_one_cord }
-import ./lesson { lesson_for, most_offerings }
+import ./lesson { lesson_for, most_offerings, outline_for }
 import ./trial { Crop, Trial, set_trial }
 
 pub const most_attempts = 2
@@ -23,6 +23,9 @@ pub type Game {
   pub readonly taken_back: Quantity? = none,
   pub readonly attempts: List<Answer> = [],
   has_seen_trial: Bool = false,
+  // This is set on entering the storehouse. An older save that was already there lacks it, and
+  // keeps a trial that only avoids the lesson's outline.
+  avoids_whole_lesson: Bool = false,
 }
   claim @asked.size <= most_offerings
   // allow(slow-guard): The claim above keeps the list short.
@@ -114,25 +117,46 @@ pub fn Game.take_back(edit self, pile: Quantity) -> Bool {
 }
 
 pub fn Game.enter_storehouse(edit self) {
-  claim identical(self, Game { ..old self, has_seen_trial: true })
+  claim if old @has_seen_trial {
+    identical(self, old self)
+  } else {
+    identical(self, Game { ..old self, has_seen_trial: true, avoids_whole_lesson: true })
+  }
 
+  if @has_seen_trial { return }
   @has_seen_trial = true
+  @avoids_whole_lesson = true
 }
+
+fn Game.has_older_trial(self) -> Bool { @has_seen_trial and not @avoids_whole_lesson }
 
 pub fn Game.trial(self) -> Trial {
   claim every number in result.numbers() { not @asked.has(number) and @taken_back != number }
 
   // Other piles would have shown all that the player needs, in the grammar that she ties with.
   spec grammar = @island.language().grammar
-  spec lesson = lesson_for(grammar)
   claim every number in result.numbers() {
-    is_familiar(grammar, lesson, number) and not lesson.has(number)
+    if @has_older_trial() {
+      not outline_for(grammar).has(number)
+    } else {
+      is_familiar(grammar, lesson_for(grammar), number) and not lesson_for(grammar).has(number)
+    }
   }
 
   // Untying a cord doesn't make the player forget it.
   var ever_asked = @asked
   if @taken_back is some(pile) { ever_asked.push(pile) }
-  set_trial(@island.grammar(), ever_asked, @island.number)
+  ways = @island.grammar()
+  if @has_older_trial() {
+    return set_trial(ways, ever_asked, outline_for(ways), @island.number)
+  }
+
+  trial = set_trial(ways, ever_asked, lesson_for(ways), @island.number)
+  prove every number in trial.numbers() { is_familiar(ways, lesson_for(ways), number) } by {
+    leaves_no_surprise(ways, number)
+  }
+
+  trial
 }
 
 // Handing in the same answer again, as by a double click, doesn't use up an attempt.

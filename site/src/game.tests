@@ -153,3 +153,12 @@ test "every kind of island has the cords that it always had, and an older save h
   expect codec.hex(sha256.sha256(puzzles))
     == "05bcb48712fe6b004d270cb13c3b154ce6bcbaad8fbed977104e943ffc8f0f27"
 }
+
+test "a trial differs from an older save's only if it had a pile that the lesson has gained" {
+  set_time_limit(2m)
+  for island in one_island_of_each_kind() {
+    (older, lesson) = (older_game(island).trial(), lesson_for(island.grammar()))
+    expect in_storehouse(island).trial() == Game(island).trial()
+    expect (Game(island).trial() != older) == older.numbers().any(number => lesson.has(number))
+  }
+}

@@ -2,7 +2,7 @@
 // what makes the game fair, and it's also where the keeper's hints come from.
 import ./evidence
 import ./fairness { skips_a_place }
-import ./grammar { Grammar, Quantity, Sign, largest }
+import ./grammar { Grammar, Quantity, Sign, largest, quantities }
 import ./language { Language }
 
 // How many piles a player may offer.
@@ -62,14 +62,35 @@ pub spec fn covers(grammar: Grammar, piles: [Quantity], feature: Feature) -> Boo
   }
 }
 
+// The same goes for a cord with both minus one and the dozen.
+pub spec fn covers_pair(grammar: Grammar, piles: [Quantity]) -> Bool {
+  every quantity: Quantity {
+    if has_pair(grammar, quantity) {
+      any pile in piles { has_pair(grammar, pile) }
+    }
+  }
+}
+
 pub fn lesson_for(grammar: Grammar) -> List<Quantity> {
   claim result.size <= most_offerings
+  claim every feature: Feature { covers(grammar, result, feature) }
+  claim covers_pair(grammar, result)
+
+  var piles = outline_for(grammar)
+  if example_of_unseen_pair(grammar, piles) is some(pile) { piles.push(pile) }
+  piles
+}
+
+// The first piles of a lesson, which show each feature and leave one of the islands' grammars. The
+// trials of older saves are worked out from these, so they mustn't change.
+pub fn outline_for(grammar: Grammar) -> List<Quantity> {
+  claim result.size < most_offerings
   claim every feature: Feature { covers(grammar, result, feature) }
 
   var piles = an_example_of_each_feature(grammar)
 
   // Seeing a feature once may leave doubts, such as how far subtraction reaches.
-  while piles.size < most_offerings {
+  while piles.size < most_offerings - 1 {
     invariant every feature: Feature { covers(grammar, piles, feature) }
 
     pile = evidence.most_revealing(Language(grammar), piles) else break
@@ -107,7 +128,9 @@ fn smallest_example(grammar: Grammar, feature: Feature) -> Quantity? {
 
 // A pile that would show a new feature or settle a doubt, or none if there's nothing left to find.
 pub fn hint(grammar: Grammar, asked: [Quantity]) -> Quantity? {
-  example_of_unseen_feature(grammar, asked) else evidence.most_revealing(Language(grammar), asked)
+  example_of_unseen_feature(grammar, asked)
+    else evidence.most_revealing(Language(grammar), asked)
+    else example_of_unseen_pair(grammar, asked)
 }
 
 pub fn example_of_unseen_feature(grammar: Grammar, asked: [Quantity]) -> Quantity? {
@@ -119,4 +142,18 @@ pub fn example_of_unseen_feature(grammar: Grammar, asked: [Quantity]) -> Quantit
   }
 
   none
+}
+
+// Minus one and the dozen both hang at the small end, so it takes a cord with both to show their
+// order.
+pub fn example_of_unseen_pair(grammar: Grammar, asked: [Quantity]) -> Quantity? {
+  claim (result is none) == covers_pair(grammar, asked)
+
+  if asked.any(pile => has_pair(grammar, pile)) { return none }
+  quantities().first_where(pile => has_pair(grammar, pile))
+}
+
+fn has_pair(grammar: Grammar, quantity: Quantity) -> Bool {
+  signs = grammar.spell(quantity)
+  signs.has(:debt) and signs.has(:dozen)
 }

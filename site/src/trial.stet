@@ -1,8 +1,7 @@
 // The final test: three harvests to read from an old cord, and their total to tie.
 import random { Rng }
-import ./fairness { is_familiar, leaves_no_surprise }
 import ./grammar { Grammar, Quantity, largest }
-import ./lesson { Feature, is_shown_by, lesson_for, most_offerings, shows }
+import ./lesson { Feature, is_shown_by, most_offerings, shows }
 
 pub table Crop | title: Str {
   barley       | "Barley"
@@ -40,23 +39,12 @@ pub fn Trial.numbers(self) -> List<Quantity> {
 // A full wall, and a pile that was taken back.
 const most_asked = most_offerings + 1
 
-pub fn set_trial(grammar: Grammar, asked: [Quantity], seed: Int) -> Trial {
-  require asked.size <= most_asked
-  claim every number in result.numbers() { not asked.has(number) }
+// It avoids the piles of the lesson too, so that they give away none of its answers.
+pub fn set_trial(grammar: Grammar, asked: [Quantity], lesson: [Quantity], seed: Int) -> Trial {
+  require asked.size <= most_asked and lesson.size <= most_offerings
+  claim every number in result.numbers() { not asked.has(number) and not lesson.has(number) }
 
-  // The lesson's piles show each feature that the trial needs, and give away none of its answers.
-  claim every number in result.numbers() { not lesson_for(grammar).has(number) }
-  claim every number in result.numbers() {
-    every feature: Feature {
-      if shows(grammar, number, feature) {
-        any pile in lesson_for(grammar) { shows(grammar, pile, feature) }
-      }
-    }
-  }
-
-  claim every number in result.numbers() { is_familiar(grammar, lesson_for(grammar), number) }
-
-  taken = asked + lesson_for(grammar)
+  taken = asked + lesson
   var best = plain_trial(taken), best_interest = -1, rng = random.new(seed)
   for _ in 0..400 {
     invariant best.avoids(taken)
@@ -66,10 +54,6 @@ pub fn set_trial(grammar: Grammar, asked: [Quantity], seed: Int) -> Trial {
       best = drawn
       best_interest = drawn.interest(grammar)
     }
-  }
-
-  prove every number in best.numbers() { is_familiar(grammar, lesson_for(grammar), number) } by {
-    leaves_no_surprise(grammar, number)
   }
 
   best

@@ -1,10 +1,12 @@
 import ./catalog
 import ./island { Island }
+import ./lesson { lesson_for }
 
 test "a player who offers a trial's numbers is set other ones" (island: Island) {
+  lesson = lesson_for(island.grammar())
   var asked = List<Quantity>()
   while asked.size <= most_offerings {
-    numbers = set_trial(island.grammar(), asked, island.number).numbers()
+    numbers = set_trial(island.grammar(), asked, lesson, island.number).numbers()
     expect numbers.all(number => not asked.has(number))
     asked.extend(numbers)
   }
@@ -13,7 +15,8 @@ test "a player who offers a trial's numbers is set other ones" (island: Island) 
 test "a trial has four different numbers, and uses each of its grammar's twists" {
   set_time_limit(2m)
   for seed, grammar in catalog.grammars {
-    numbers = set_trial(grammar, [1, 2, 3, 4, 5, 10, 12, 24, 50, 100], seed).numbers()
+    asked: List<Quantity> = [1, 2, 3, 4, 5, 10, 12, 24, 50, 100]
+    numbers = set_trial(grammar, asked, lesson_for(grammar), seed).numbers()
     expect Set.of(numbers).size == 4
     expect grammar.first_base == grammar.second_base or is_shown_by(grammar, numbers, :third_place)
     expect is_shown_by(grammar, numbers, :debt) == (grammar.reach > 0)
@@ -25,7 +28,7 @@ test "a trial has four different numbers, and uses each of its grammar's twists"
 test "avoiding the player's piles comes before using every twist" {
   grammar = Island { level: :gentle, number: 120 }.grammar()
   dozens = List.filled_by(10, i => Quantity(24 + 12 * i))
-  numbers = set_trial(grammar, dozens, 120).numbers()
+  numbers = set_trial(grammar, dozens, lesson_for(grammar), 120).numbers()
   expect numbers == [32, 29, 88, 149]
   expect grammar.dozens == :counted and not is_shown_by(grammar, numbers, :dozen)
 }
