@@ -1,9 +1,10 @@
 // The page only calls the cords complete if they settle how she ties every number.
 import test_tabs { BrowserTab, css }
 import ./helpers {
-  enter_storehouse, is_lit, land_on, lose, numbers_in, offer, question, rukahi, speech, teniso,
-  wall_says,
+  enter_storehouse, is_lit, karuwa, land_on, lose, namoni, nirimo, numbers_in, offer, question,
+  rukahi, soteni, speech, teniso, wall_says,
 }
+import ./island { Island }
 
 with test_tabs
 
@@ -45,8 +46,38 @@ test "the only cord that shows that is among the ending's piles, and isn't in th
   expect numbers_in(tab.texts(css(".secrets p"))[1]) == [1, 5, 6, 12, 27, 72]
 }
 
-test "cords that have shown both knots together need no more" {
-  tab = land_on(rukahi)
-  offer(tab, [1, 8, 70, 5, 7])
+test "cords aren't complete while subtraction could reach further, even if no island's does" {
+  tab = land_on(karuwa)
+  offer(tab, [1, 3, 27, 75])
+  expect expect_incomplete(tab) == "2"
+  offer(tab, [5])
+  expect expect_incomplete(tab) == "2"
+  offer(tab, [2])
+  expect_complete(tab)
+  tab.click("Take back 2")
+  expect expect_incomplete(tab) == "2"
+}
+
+test "nor while the second place could hold less" {
+  tab = land_on(soteni)
+  offer(tab, [1, 19, 5, 12, 18])
+  _ = expect_incomplete(tab)
+  offer(tab, [100])
+  _ = expect_incomplete(tab)
+
+  // None of her cords has both minus one and the dozen, so none is asked for.
+  offer(tab, [140])
+  expect_complete(tab)
+}
+
+test "cords that settle every number need no more" {
+  cases: List<(Island, List<Int>)> = [
+    (namoni, [48, 4, 125]),
+    (nirimo, [24, 47, 96]),
+    (rukahi, [1, 8, 70, 5, 7]),
+  ]
+  (island, piles) = cases[each(0..3)]
+  tab = land_on(island)
+  offer(tab, piles)
   expect_complete(tab)
 }

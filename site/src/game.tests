@@ -1,6 +1,6 @@
 import codec
 import sha256
-import ./helpers { one_island_of_each_kind }
+import ./helpers { namoni, nirimo, one_island_of_each_kind, rukahi }
 import ./language { Knot }
 
 const somewhere = Island { level: :tangled, number: 7 }
@@ -129,6 +129,12 @@ test "nor is a saved game with an eleventh pile or a third try" {
   (list, extra) = each((`"asked":[`, "11,"), (`"attempts":[`, `{"readings":[1,2,3],"total":[]},`))
   expect json.try_decode<Game>(saved) == game
   expect json.try_decode<Game>(saved.replace(list, "{list}{extra}")) is none
+}
+
+test "with nothing offered, these islands have the records that they always had" {
+  records =
+    [namoni, nirimo, rukahi].map(island => in_storehouse(island).trial().numbers()[..3].list())
+  expect records == [[67, 10, 52], [16, 27, 57], [31, 39, 51]]
 }
 
 // A game that reached the storehouse before a lesson had to settle every cord.

@@ -25,6 +25,12 @@ pub const nirimo = Island { level: :gentle, number: 6 }
 // Here 72 is the only cord with both minus one and the dozen: seed, clover, tassel.
 pub const teniso = Island { level: :fiendish, number: 231 }
 
+// Here the base is 4, with subtraction up to 1. No island has up to 2 in that base, but a theory may.
+pub const karuwa = Island { level: :tangled, number: 87 }
+
+// Here the bases are 20 and 20, so it takes a large pile to show what the second place holds.
+pub const soteni = Island { level: :fiendish, number: 11 }
+
 // An island for each grammar in the catalog.
 pub fn one_island_of_each_kind() -> List<Island> {
   Level.all.flat_map(level => {
