@@ -1,5 +1,5 @@
 import ./island { Island }
-import ./odometer { spell_slowly }
+import ./odometer { pattern }
 
 const fives = Grammar { first_base: 5, second_base: 5, reach: 1 }
 
@@ -26,22 +26,6 @@ test "a knot has to keep its meaning from one cord to the next" {
 
 test "the true grammar is never ruled out" (island: Island, piles: List<Quantity>) {
   expect suspects(island.language(), piles).has(island.grammar())
-}
-
-// What someone sees who can't read: a number for each kind of knot, in the order that they turn up.
-// Anyone can tell a bead, so that's always 0.
-fn pattern(grammar: Grammar, piles: [Quantity]) -> List<List<Int>> {
-  var met: List<Sign> = [:bead], cords = List<List<Int>>()
-  for pile in piles {
-    signs = spell_slowly(grammar, pile)
-    for sign in signs {
-      if not met.has(sign) { met.push(sign) }
-    }
-
-    cords.push(signs.map(sign => met.find(sign) else panic("it has just been met")))
-  }
-
-  cords
 }
 
 fn lookalikes(grammars: [Grammar], keepers: Grammar, piles: [Quantity]) -> List<Grammar> {

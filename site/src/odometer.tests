@@ -1,6 +1,6 @@
 // A second way to spell, for tests to compare with. It counts up a grain at a time, as an odometer
 // does, and shares no code with the game.
-import ./grammar { Grammar, Sign }
+import ./grammar { Grammar, Quantity, Sign }
 
 // What a keeper has to tie. The digits begin with the smallest place, and the last isn't zero.
 pub data Reckoning { has_dozen: Bool, debts: Int, digits: List<Int> }
@@ -53,4 +53,20 @@ pub fn spell_slowly(grammar: Grammar, quantity: Int) -> List<Sign> {
   }
 
   if grammar.is_largest_first { signs.reversed() } else { signs }
+}
+
+// What someone sees who can't read: a number for each kind of knot, in the order that they turn up.
+// Anyone can tell a bead, so that's always 0.
+pub fn pattern(grammar: Grammar, piles: [Quantity]) -> List<List<Int>> {
+  var met: List<Sign> = [:bead], cords = List<List<Int>>()
+  for pile in piles {
+    signs = spell_slowly(grammar, pile)
+    for sign in signs {
+      if not met.has(sign) { met.push(sign) }
+    }
+
+    cords.push(signs.map(sign => met.find(sign) else panic("it has just been met")))
+  }
+
+  cords
 }

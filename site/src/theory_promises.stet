@@ -1,4 +1,5 @@
 // What a player can rely on a theory for. The page runs none of this.
+import ./advice { Advice }
 import ./catalog { has_small_bundles }
 import ./chalk { chalk }
 import ./choices { Layout }
@@ -6,7 +7,7 @@ import ./game { Game, Stage }
 import ./grammar { Grammar, Quantity, Sign }
 import ./island { Island }
 import ./journal { Notes }
-import ./language { Language }
+import ./language { Knot, Language }
 import ./marks { mark, mark_wall }
 import ./theory { Theory }
 
@@ -52,6 +53,20 @@ pub proof fn never_discourages_the_truth(theory: Theory, keeper: Language, pile:
   if with_her_meanings(theory, keeper) returns fuller {
     prove fuller.builds_on(theory) and fuller.fits(pile, keeper.tie(pile))
   }
+}
+
+// A player who's urged to the storehouse with a pile left can't be misled by a theory. If it fits
+// their cords, and ties every number with the knots in their notebook, it ties them as she does.
+pub proof fn never_urges_a_wrong_theory(keeper: Language, piles: [Quantity], theory: Theory) {
+  require keeper.knot(:bead) == :bead
+  require piles.size < 10 and Advice(keeper.grammar, piles).is_time_to_go()
+  require every pile in piles { theory.fits(pile, keeper.tie(pile)) }
+  require every knot: Knot {
+    theory.meaning(knot) is none or any pile in piles { keeper.tie(pile).has(knot) }
+  }
+
+  require every quantity: Quantity { not theory.tie(quantity).has(none) }
+  claim every quantity: Quantity { theory.fits(quantity, keeper.tie(quantity)) }
 }
 
 // Every island has a theory that ties all of her cords, and this is it.
