@@ -20,7 +20,7 @@ fn chalked(tab: BrowserTab, selector: Str) -> Text {
 // All that can be seen, or that a screen reader is told.
 fn all_that_shows(tab: BrowserTab) -> Text { "{tab.texts(css("body")).join(" ")} {tab.screen()}" }
 
-// Vamoni's old record is 29 + 48 + 69 = 146.
+// Vamoni's old record is 42 + 24 + 58 = 124.
 test "nothing gives the answers away while there's a try left" {
   tab = land_on(vamoni)
   offer(tab, [19])
@@ -28,15 +28,15 @@ test "nothing gives the answers away while there's a try left" {
   enter_storehouse(tab)
   for _ in 0..2 {
     expect tab.count(css(".cord text")) == 0 and tab.count(css(".secrets")) == 0
-    expect not numbers_in(all_that_shows(tab)).any(number => number is 29 | 48 | 69 | 146)
+    expect not numbers_in(all_that_shows(tab)).any(number => number is 42 | 24 | 58 | 124)
     expect tab.count(css("input[placeholder='?']")) == 9  // There are three harvests and six knots.
     read_as(tab, 1, 2, 3)
     tie(tab, "bow")
     tab.click("Show the keeper")
   }
 
-  expect tab.count(css(".cord text")) == 20 and tab.count(css(".secrets")) == 1
-  expect [29, 48, 69, 146].all(number => numbers_in(all_that_shows(tab)).has(number))
+  expect tab.count(css(".cord text")) == 21 and tab.count(css(".secrets")) == 1
+  expect [42, 24, 58, 124].all(number => numbers_in(all_that_shows(tab)).has(number))
 }
 
 test "a harvest's cord isn't read out if it's copied as the total, even with a knot added" {
@@ -58,10 +58,10 @@ test "on the old record and on the wall, each guess is beside its own knot" {
     tab.type("Meaning of the {knot}", guess)
   }
 
-  expect chalked(tab, ".old-record > :nth-child(1)") == "ring=18 seed=6 seed=6 barrel="
-  expect chalked(tab, ".old-record > :nth-child(2)") == "seed=6 barrel= tassel=doz"
+  expect chalked(tab, ".old-record > :nth-child(1)") == "ring=18 ring=18 bow=2 bow=2"
+  expect chalked(tab, ".old-record > :nth-child(2)") == "bow=2 bow=2 tassel=doz"
   expect chalked(tab, ".old-record > :nth-child(3)")
-    == "ring=18 ring=18 ring=18 seed=6 seed=6 barrel="
+    == "ring=18 ring=18 seed=6 seed=6 seed=6 bow=2 bow=2 bow=2"
   expect chalked(tab, "[aria-label='Your cords']") == "diamond= ring=18 seed=6 bow=2 bow=2"
 }
 
@@ -70,14 +70,14 @@ test "after a win or a loss, each knot's true worth takes the place of the guess
   offer(tab, [127])
   tab.type("Meaning of the ring", "18")
   enter_storehouse(tab)
-  read_as(tab, 29, 48, 69)
-  for knots in ["diamond ring ring seed", each("bow", "barrel")] {
+  read_as(tab, 42, 24, 58)
+  for knots in ["diamond ring seed", each("bow", "barrel")] {
     tie(tab, knots)
     tab.click("Show the keeper")
   }
 
-  expect chalked(tab, ".old-record > :nth-child(1)") == "ring=20 seed=5 seed=5 barrel=−1"
-  expect chalked(tab, ".old-record > :nth-child(4)") == "diamond=100 ring=20 ring=20 seed=5 bow=1"
+  expect chalked(tab, ".old-record > :nth-child(1)") == "ring=20 ring=20 bow=1 bow=1"
+  expect chalked(tab, ".old-record > :nth-child(4)") == "diamond=100 ring=20 seed=5 barrel=−1"
   expect chalked(tab, "[aria-label='Your cords']") == "diamond=100 ring=20 seed=5 bow=1 bow=1"
 }
 
@@ -116,16 +116,17 @@ test "a theory without beads takes no notice of hers" {
   expect on_peg(tab, 8) == "clover=12 bow=1 bow=1 seed=60 bead= bow=1 bead= bow=1 bow=1"
 }
 
+// With 24 on the wall, the old record is 60 + 57 + 32 = 149.
 test "even a theory that's right does nothing for the old record, the total or the basket" {
   tab = theorize_on_vamoni()
   enter_storehouse(tab)
   tie(tab, "diamond ring")
   choose(tab, [("Subtraction", each("up to 1", "up to 2"))])
   expect on_peg(tab, 7) == "ring=20 barrel=−1" and on_peg(tab, 8) == "bow=1 bow=1 tassel=×12"
-  expect chalked(tab, ".old-record > :nth-child(1)") == "ring=big seed= seed= barrel="
-  expect tab.texts(css(".storehouse text")) == ["big", "big", "big", "big"]
+  expect chalked(tab, ".old-record > :nth-child(3)") == "ring=big seed= seed= bow= bow="
+  expect tab.texts(css(".storehouse text")) == ["big", "big", "big"]
   expect tab.texts(css(".basket small")) == ["seed", "barrel", "big", "bow", "diamond", "tassel"]
-  expect not numbers_in(all_that_shows(tab)).any(number => number is 29 | 48 | 69 | 146)
+  expect not numbers_in(all_that_shows(tab)).any(number => number is 60 | 57 | 32 | 149)
 
   with_theory = tab.texts(css(".storehouse"))
   tab.click("Rub it out")

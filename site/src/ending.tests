@@ -11,15 +11,15 @@ test "the right answer mends the record, and every knot gets its true worth" {
   offer(tab, [19])
   tab.type("Meaning of the ring", "18")
   enter_storehouse(tab)
-  read_as(tab, 29, 48, 69)
-  tie(tab, "diamond ring ring seed bow")
+  read_as(tab, 42, 24, 58)
+  tie(tab, "diamond ring seed barrel")
   tab.click("Show the keeper")
 
   expect tab.is_visible("The record is whole again")
   expect tab.is_visible("You used 1 offering and 1 try.")
-  expect tab.texts(css(".old-record b")) == ["29", "48", "69", "146"]
+  expect tab.texts(css(".old-record b")) == ["42", "24", "58", "124"]
   expect tab.count(css(".mark", text: "✓ right")) == 4
-  expect tab.texts(css(".old-record > :nth-child(2) text")) == ["5", "−1", "×12"]
+  expect tab.texts(css(".old-record > :nth-child(2) text")) == ["1", "1", "×12"]
   expect tab.texts(css("[aria-label='Your cords'] text")) == ["20", "−1"]
   expect tab.texts(css(".secrets li")) == [
     "The bow is worth 1.",
@@ -30,10 +30,11 @@ test "the right answer mends the record, and every knot gets its true worth" {
     "The tassel marks whole dozens, and the other knots count them.",
   ]
 
-  // Each pile is the first to show some knot, apart from 3, which shows where subtraction stops.
+  // Each pile is the first to show some knot, apart from 3, which shows where subtraction stops,
+  // and 48, which has both minus one and the dozen.
   expect tab.texts(css(".secrets p")) == [
     "They count in bases 5 and 4 by turns, with the largest place at the top of the cord.",
-    "These piles are enough to give it all away: 1, 3, 4, 12, 19, 99.",
+    "These piles are enough to give it all away: 1, 3, 4, 12, 19, 48, 99.",
   ]
 }
 
@@ -79,17 +80,17 @@ test "two wrong answers end the game, and a reload doesn't give a try back" {
 
 test "the marks are for the last try, and any one that's missed loses the game" {
   (barley, millet, rice, last_knots, marks) = each(
-    (28, 48, 69, "seed bow", "not 28, ✓ right, ✓ right, ✓ right"),
-    (29, 4, 69, "seed bow", "✓ right, not 4, ✓ right, ✓ right"),
-    (29, 48, 96, "seed bow", "✓ right, ✓ right, not 96, ✓ right"),
-    (29, 48, 69, "seed", "✓ right, ✓ right, ✓ right, not 145"),
-    (29, 48, 69, "bow seed", "✓ right, ✓ right, ✓ right, mistied"),
-    (29, 48, 69, "seed bow", "✓ right, ✓ right, ✓ right, ✓ right"),
+    (41, 24, 58, "seed barrel", "not 41, ✓ right, ✓ right, ✓ right"),
+    (42, 4, 58, "seed barrel", "✓ right, not 4, ✓ right, ✓ right"),
+    (42, 24, 85, "seed barrel", "✓ right, ✓ right, not 85, ✓ right"),
+    (42, 24, 58, "seed", "✓ right, ✓ right, ✓ right, not 125"),
+    (42, 24, 58, "barrel seed", "✓ right, ✓ right, ✓ right, mistied"),
+    (42, 24, 58, "seed barrel", "✓ right, ✓ right, ✓ right, ✓ right"),
   )
   tab = land_on(vamoni)
   enter_storehouse(tab)
   read_as(tab, 1, 2, 3)
-  tie(tab, "diamond ring ring")
+  tie(tab, "diamond ring")
   tab.click("Show the keeper")
   read_as(tab, barley, millet, rice)
   tie(tab, last_knots)
@@ -109,8 +110,8 @@ test "after a win the theory is tried on every number, as it stood at the last" 
   enter_storehouse(tab)
   is_mended = each(false, true)
   if is_mended { choose(tab, [("Subtraction", "up to 1")]) }
-  read_as(tab, 29, 48, 69)
-  tie(tab, "diamond ring ring seed bow")
+  read_as(tab, 60, 57, 32)
+  tie(tab, "diamond ring ring seed seed barrel")
   tab.click("Show the keeper")
   expect tab.is_visible("The record is whole again")
   if is_mended {

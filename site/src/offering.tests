@@ -62,7 +62,7 @@ test "a knot that was only on that cord loses its meaning, and comes back with i
 
 test "the tenth pile can be taken back however the wall is hung, and isn't counted at the end" {
   tab = land_on(vamoni)
-  offer(tab, [1, 5, 4, 12, 20, 100, 19, 24, 2, 30])
+  offer(tab, [1, 5, 4, 12, 20, 100, 19, 48, 2, 30])
   tab.click("Hang by size")
   expect is_lit(tab)
   tab.click("Take back 30")
@@ -71,8 +71,8 @@ test "the tenth pile can be taken back however the wall is hung, and isn't count
   offer(tab, [3])
   expect wall_says(tab).ends_with("Can you see it?")
   tab.click("Go to the storehouse")
-  read_as(tab, 29, 48, 69)
-  tie(tab, "diamond ring ring seed bow")
+  read_as(tab, 42, 24, 58)
+  tie(tab, "diamond ring seed barrel")
   tab.click("Show the keeper")
   expect tab.attribute(css("main"), "data-stage") == "won"
   expect tab.is_visible("You used 10 offerings and 1 try.")

@@ -5,7 +5,7 @@ import ./helpers {
 
 with test_tabs
 
-// With nothing offered, Vamoni's old record is 29 + 48 + 69 = 146.
+// With nothing offered, Vamoni's old record is 42 + 24 + 58 = 124.
 fn in_storehouse() -> BrowserTab {
   tab = land_on(vamoni)
   enter_storehouse(tab)
@@ -16,16 +16,16 @@ fn total(tab: BrowserTab) -> Text { knots_listed(tab, ".total").join(" ") }
 
 test "the old record has a cord for each harvest" {
   tab = in_storehouse()
-  expect knots_in(tab, ".old-record > :nth-child(1)") == "ring seed seed barrel"
-  expect knots_in(tab, ".old-record > :nth-child(2)") == "seed barrel tassel"
-  expect knots_in(tab, ".old-record > :nth-child(3)") == "ring ring ring seed seed barrel"
+  expect knots_in(tab, ".old-record > :nth-child(1)") == "ring ring bow bow"
+  expect knots_in(tab, ".old-record > :nth-child(2)") == "bow bow tassel"
+  expect knots_in(tab, ".old-record > :nth-child(3)") == "ring ring seed seed seed bow bow bow"
 }
 
 test "a harvest that was offered is left out of the record" {
   tab = land_on(vamoni)
-  offer(tab, [48])
+  offer(tab, [24])
   enter_storehouse(tab)
-  expect tab.count(css("svg[aria-label='1 seed, 1 barrel, 1 tassel']")) == 1
+  expect tab.count(css("svg[aria-label='2 bows, 1 tassel']")) == 1
 }
 
 test "the player is asked before giving up offerings, but not if there are none left" {
@@ -91,7 +91,7 @@ test "the cord takes sixteen knots at most" {
 
 test "a half-done answer can't be handed in" {
   tab = in_storehouse()
-  read_as(tab, 29, 48, 69)
+  read_as(tab, 42, 24, 58)
   expect tab.is_disabled("Show the keeper")
   tie(tab, "bow")
   expect tab.is_enabled("Show the keeper")
@@ -101,9 +101,9 @@ test "a half-done answer can't be handed in" {
 
 test "the keeper says which harvests were misread" {
   (barley, millet, rice, expected) = each(
-    (29, 48, 69, "You read all three harvests rightly."),
-    (29, 4, 69, "You misread the millet."),
-    (69, 48, 29, "You misread the barley and the rice."),
+    (42, 24, 58, "You read all three harvests rightly."),
+    (42, 4, 58, "You misread the millet."),
+    (58, 24, 42, "You misread the barley and the rice."),
     (1, 2, 3, "You misread all three harvests."),
   )
   tab = in_storehouse()
@@ -117,21 +117,18 @@ test "the keeper says which harvests were misread" {
 
 test "the keeper says what's wrong with the total" {
   (knots, expected) = each(
-    ("diamond ring ring seed bow", "Your total is right."),
-    ("bow seed ring ring diamond", "Your total has the right knots in the wrong order."),
-    (
-      "diamond ring ring bow bow bow bow bow bow",
-      "Your total is not a cord that I would ever tie.",
-    ),
+    ("diamond ring seed barrel", "Your total is right."),
+    ("barrel seed ring diamond", "Your total has the right knots in the wrong order."),
+    ("diamond ring bow bow bow bow", "Your total is not a cord that I would ever tie."),
   )
   tab = in_storehouse()
-  read_as(tab, 29, 48, 70)
+  read_as(tab, 42, 24, 59)
   tie(tab, knots)
   expect tab.is_visible("You have two tries.")
   tab.click("Show the keeper")
   expect tab.has_text(css(".fault"), expected)
   expect tab.is_visible("Change something before you show her again.")
-  tab.type("Rice", "69")
+  tab.type("Rice", "58")
   expect tab.is_visible("This is your last try.")
 }
 
@@ -144,7 +141,7 @@ test "every knot that she uses is laid out, under the player's guess if there is
 test "two tabs share the two tries" {
   first = in_storehouse()
   second = open_tab("/")
-  read_as(first, 29, 48, 69)
+  read_as(first, 42, 24, 58)
   for tab in [first, second] {
     tie(tab, "bow")
     tab.click("Show the keeper")

@@ -30,8 +30,8 @@ test "an island that's deciphered is counted once" {
   for _ in 0..2 {
     tab.visit("/?island=fiendish-290")
     enter_storehouse(tab)
-    read_as(tab, 29, 48, 69)
-    tie(tab, "diamond ring ring seed bow")
+    read_as(tab, 42, 24, 58)
+    tie(tab, "diamond ring seed barrel")
     tab.click("Show the keeper")
     tab.click("Sail on")
     expect tab.texts(css(".levels small")) == ["1 deciphered"]
@@ -56,8 +56,8 @@ test "a second visit to a lost island starts afresh, and a win on it counts" {
   tab.visit("/?island=fiendish-290")
   expect tab.is_visible("10 offerings left")
   enter_storehouse(tab)
-  read_as(tab, 29, 48, 69)
-  tie(tab, "diamond ring ring seed bow")
+  read_as(tab, 42, 24, 58)
+  tie(tab, "diamond ring seed barrel")
   tab.click("Show the keeper")
   tab.click("Sail on")
   expect tab.texts(css(".levels small")) == ["1 deciphered"]
