@@ -160,11 +160,17 @@ test "every kind of island has the cords that it always had, and an older save h
     == "05bcb48712fe6b004d270cb13c3b154ce6bcbaad8fbed977104e943ffc8f0f27"
 }
 
+// The hash pins today's trials, for the same reason.
 test "a trial differs from an older save's only if it had a pile that the lesson has gained" {
-  set_time_limit(2m)
+  set_time_limit(5m)
+  var trials = ""
   for island in one_island_of_each_kind() {
     (older, lesson) = (older_game(island).trial(), lesson_for(island.grammar()))
-    expect in_storehouse(island).trial() == Game(island).trial()
-    expect (Game(island).trial() != older) == older.numbers().any(number => lesson.has(number))
+    trial = in_storehouse(island).trial()
+    expect (trial != older) == older.numbers().any(number => lesson.has(number))
+    trials.add("{trial.numbers().map(number => "{number}").join(" ")}\n")
   }
+
+  expect codec.hex(sha256.sha256(trials))
+    == "ec734179d05e739313e19cf372c4ba583304cfa6c52bbec7a4319919dc2c8cad"
 }

@@ -109,18 +109,26 @@ fn Grammar.spell_with_dozens(self, quantity: Quantity) -> List<Sign> {
 }
 
 fn Grammar.spell_with_debts(self, number: Size) -> List<Sign> {
+  proved require number <= largest
   claim @sum_up(result, 0) == number
   claim every sign in result { @has_sign(sign) }
 
-  shortfall = (-number).floor_mod(@first_base)
-  debts = if shortfall <= @reach { shortfall } else { 0 }
+  debts = @debts(number)
   rounded = number + debts
   places = if @places == :own_signs { @in_own_signs(rounded) } else { @between_beads(rounded, 0) }
   @put_before(places, :debt, debts, 0)
 }
 
+fn Grammar.debts(self, number: Size) -> Int {
+  shortfall = (-number).floor_mod(@first_base)
+  if shortfall <= @reach { shortfall } else { 0 }
+}
+
 fn Grammar.in_own_signs(self, number: Size) -> List<Sign> {
+  proved require number <= largest + 3
+  claim result.size <= number
   claim @sum_up(result, 0) == number
+  claim result.size == @count_own_signs(number)
   claim every sign in result { sign is :one | :second | :third | :fourth }
 
   var signs = List<Sign>(), left = number
@@ -132,9 +140,11 @@ fn Grammar.in_own_signs(self, number: Size) -> List<Sign> {
   @put_before(signs, :one, left, 0)
 }
 
-fn Grammar.between_beads(self, number: Size, place: Int) -> List<Sign> {
-  require place <= Int.max_value() - number
+fn Grammar.between_beads(self, number: Size, place: Size) -> List<Sign> {
+  proved require number + place <= largest + 3
+  claim result.size <= number
   claim @sum_up(result, place) == number
+  claim result.size == @count_between_beads(number, place)
   claim every sign in result {
     sign == :bead or (sign is :one | :bundle and @has_sign(sign))
   }
@@ -163,8 +173,55 @@ fn Grammar.put_before(
   place: Int,
 ) -> List<Sign> {
   require sign != :bead and sign != :dozen
+  proved require count + rest.size <= 2 * largest
   claim @sum_up(result, place) == count * @worth(sign) + @sum_up(rest, place)
+  claim result.size == count + rest.size
   claim every found in result { rest.has(found) or (found == sign and count > 0) }
 
   if count == 0 { rest } else { [sign] + @put_before(rest, sign, count - 1, place) }
+}
+
+// How long the quantity's cord is, which is far quicker to find than its signs.
+pub fn Grammar.count_signs(self, quantity: Quantity) -> Int {
+  claim result == @spell(quantity).size
+
+  match @dozens {
+    :set_aside if quantity >= dozen => 1 + @count_with_debts(quantity - dozen)
+    :counted if quantity % dozen == 0 => 1 + @count_with_debts(quantity / dozen)
+    else => @count_with_debts(quantity)
+  }
+}
+
+fn Grammar.count_with_debts(self, number: Size) -> Int {
+  proved require number <= largest
+
+  debts = @debts(number)
+  rounded = number + debts
+  debts
+    + if @places == :own_signs {
+      @count_own_signs(rounded)
+    } else {
+      @count_between_beads(rounded, 0)
+    }
+}
+
+fn Grammar.count_own_signs(self, number: Size) -> Int {
+  var count = 0, left = number
+  for sign in [Sign.fourth, Sign.third, Sign.second] {
+    count += left / @worth(sign)
+    left = left % @worth(sign)
+  }
+
+  count + left
+}
+
+fn Grammar.count_between_beads(self, number: Size, place: Size) -> Int {
+  proved require number + place <= largest + 3
+  claim 0 <= result <= number
+  decreases number
+
+  base = @base(place)
+  digit = number % base
+  here = if @places is :beads_and_bundles(size) { digit / size + digit % size } else { digit }
+  if number < base { here } else { here + 1 + @count_between_beads(number / base, place + 1) }
 }

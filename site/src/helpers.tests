@@ -25,7 +25,8 @@ pub const nirimo = Island { level: :gentle, number: 6 }
 // Here 72 is the only cord with both minus one and the dozen: seed, clover, tassel.
 pub const teniso = Island { level: :fiendish, number: 231 }
 
-// Here the base is 4, with subtraction up to 1. No island has up to 2 in that base, but a theory may.
+// Here the base is 4, with subtraction up to 1. No island has up to 2 in that base, but a theory
+// may.
 pub const karuwa = Island { level: :tangled, number: 87 }
 
 // Here the bases are 20 and 20, so it takes a large pile to show what the second place holds.

@@ -4,6 +4,7 @@ import ./evidence
 import ./fairness { skips_a_place }
 import ./grammar { Grammar, Quantity, Sign, largest, quantities }
 import ./language { Language }
+import ./rivals { most_telling }
 
 // How many piles a player may offer.
 pub const most_offerings = 10
@@ -78,6 +79,16 @@ pub fn lesson_for(grammar: Grammar) -> List<Quantity> {
 
   var piles = outline_for(grammar)
   if example_of_unseen_pair(grammar, piles) is some(pile) { piles.push(pile) }
+
+  // A player can't know which ways no island has, so those have to be ruled out too.
+  while piles.size < most_offerings {
+    invariant covers_pair(grammar, piles)
+    invariant every feature: Feature { covers(grammar, piles, feature) }
+
+    pile = most_telling(Language(grammar), piles) else break
+    piles.push(pile)
+  }
+
   piles
 }
 
@@ -131,6 +142,7 @@ pub fn hint(grammar: Grammar, asked: [Quantity]) -> Quantity? {
   example_of_unseen_feature(grammar, asked)
     else evidence.most_revealing(Language(grammar), asked)
     else example_of_unseen_pair(grammar, asked)
+    else most_telling(Language(grammar), asked)
 }
 
 pub fn example_of_unseen_feature(grammar: Grammar, asked: [Quantity]) -> Quantity? {

@@ -62,11 +62,17 @@ test "every grammar's lesson rules out all of the others" {
   }
 }
 
-test "someone who takes every hint is given the lesson" (island: Island) {
-  var asked = List<Quantity>()
-  while hint(island.grammar(), asked) is some(pile) { asked.push(pile) }
+test "on every kind of island, taking every hint gives the lesson, within ten piles" {
+  set_time_limit(5m)
+  for grammar in catalog.grammars {
+    var asked = List<Quantity>()
+    while hint(grammar, asked) is some(pile) {
+      asked.push(pile)
+      expect asked.size <= 10
+    }
 
-  expect asked == lesson_for(island.grammar())
+    expect asked == lesson_for(grammar)
+  }
 }
 
 test "a hint is never a pile that was offered already" (island: Island, asked: List<Quantity>) {

@@ -1,6 +1,6 @@
 // How a theory fares against the cords on the wall, and at the end, against all of hers.
 import ./game { Stage }
-import ./grammar { Quantity, largest, quantities }
+import ./grammar { Quantity, Sign, largest, quantities }
 import ./language { Knot, Language }
 import ./theory { Theory }
 
@@ -21,16 +21,26 @@ pub fn mark(theory: Theory, pile: Quantity, cord: [Knot]) -> Mark {
 
 // Where the theory's cord has a "?", only the knot that hangs there on hers could take that
 // meaning.
-fn fill_in(theory: Theory, pile: Quantity, cord: [Knot]) -> Theory {
+pub fn fill_in(theory: Theory, pile: Quantity, cord: [Knot]) -> Theory {
   claim result.builds_on(theory)
+  claim every sign: Sign {
+    result.knot(sign) == theory.knot(sign) or any knot in cord { result.knot(sign) == knot }
+  }
+
   claim every fuller: Theory {
-    if fuller.builds_on(theory) and fuller.fits(pile, cord) { result.fits(pile, cord) }
+    if fuller.builds_on(theory) and fuller.fits(pile, cord) {
+      result.fits(pile, cord) and fuller.builds_on(result)
+    }
   }
 
   signs = theory.choices.grammar().spell(pile)
   var filled = theory
   for i, sign in signs {
     invariant filled.builds_on(theory)
+    invariant every other: Sign {
+      filled.knot(other) == theory.knot(other) or any knot in cord { filled.knot(other) == knot }
+    }
+
     invariant every fuller: Theory {
       if fuller.builds_on(theory) and fuller.fits(pile, cord) {
         fuller.builds_on(filled) and every done in signs[..i] { filled.knot(done) is not none }

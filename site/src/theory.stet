@@ -20,6 +20,8 @@ pub Theory is Json
 
 pub fn Theory.new() -> Theory { Theory {} }
 
+pub fn Theory.choosing(choices: Choices) -> Theory { Theory { choices } }
+
 pub fn Theory.knot(self, sign: Sign) -> Knot? {
   if sign == :bead { Knot.bead } else { @knots.get(sign) }
 }

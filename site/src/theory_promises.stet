@@ -9,6 +9,7 @@ import ./island { Island }
 import ./journal { Notes }
 import ./language { Knot, Language }
 import ./marks { mark, mark_wall }
+import ./rivals { is_plausible }
 import ./theory { Theory }
 
 // Two keepers who have tied the same cords get the same marks and chalk, however else they differ.
@@ -66,7 +67,84 @@ pub proof fn never_urges_a_wrong_theory(keeper: Language, piles: [Quantity], the
   }
 
   require every quantity: Quantity { not theory.tie(quantity).has(none) }
-  claim every quantity: Quantity { theory.fits(quantity, keeper.tie(quantity)) }
+  claim if in_other_knots(theory, keeper, Language(keeper.grammar)) returns _ {
+    every quantity: Quantity { theory.fits(quantity, keeper.tie(quantity)) }
+  }
+
+  // The advice isn't given her knots, so it's about a keeper who counts alike with others.
+  spec other = Language(keeper.grammar)
+  if in_other_knots(theory, keeper, other) returns renamed {
+    prove every quantity: Quantity {
+      renamed.fits(quantity, other.tie(quantity)) == theory.fits(quantity, keeper.tie(quantity))
+    } by {
+      fits_alike(theory, keeper, renamed, other, quantity)
+    }
+
+    prove every meaning: Sign {
+      if meaning != :bead and theory.knot(meaning) is some(knot) {
+        any pile in piles {
+          any sign in keeper.grammar.spell(pile) { keeper.knot(sign) == knot }
+        }
+      }
+    }
+
+    prove every meaning: Sign {
+      (renamed.knot(meaning) is none) == (theory.knot(meaning) is none)
+    }
+
+    prove every meaning: Sign {
+      if meaning != :bead and renamed.knot(meaning) is some(knot) {
+        any pile in piles { other.tie(pile).has(knot) }
+      }
+    }
+
+    prove every quantity: Quantity { not renamed.tie(quantity).has(none) }
+    prove is_plausible(renamed, other, piles)
+  }
+}
+
+spec fn is_renamed(theory: Theory, keeper: Language, renamed: Theory, other: Language) -> Bool {
+  renamed.choices == theory.choices and every meaning: Sign {
+    (theory.knot(meaning) is not none or renamed.knot(meaning) is none) and every sign: Sign {
+      (renamed.knot(meaning) == other.knot(sign)) == (theory.knot(meaning) == keeper.knot(sign))
+    }
+  }
+}
+
+proof fn fits_alike(
+  theory: Theory,
+  keeper: Language,
+  renamed: Theory,
+  other: Language,
+  quantity: Quantity,
+) {
+  require is_renamed(theory, keeper, renamed, other) and other.grammar == keeper.grammar
+  claim renamed.fits(quantity, other.tie(quantity)) == theory.fits(quantity, keeper.tie(quantity))
+}
+
+// The same theory, about a keeper who uses other knots.
+fn in_other_knots(theory: Theory, keeper: Language, other: Language) -> Theory {
+  require keeper.knot(:bead) == :bead and other.knot(:bead) == :bead
+  claim is_renamed(theory, keeper, result, other)
+  claim never panics
+  claim terminates
+
+  var renamed = Theory.choosing(theory.choices)
+  for i, meaning in Sign.all {
+    invariant renamed.choices == theory.choices
+    invariant every later in Sign.all[i..] { later == :bead or renamed.knot(later) is none }
+    invariant every done in Sign.all[..i] {
+      (theory.knot(done) is not none or renamed.knot(done) is none) and every sign: Sign {
+        (renamed.knot(done) == other.knot(sign)) == (theory.knot(done) == keeper.knot(sign))
+      }
+    }
+
+    if Sign.all.first_where(sign => theory.knot(meaning) == keeper.knot(sign)) is some(found) {
+      renamed.give(other.knot(found), meaning)
+    }
+  }
+
+  renamed
 }
 
 // Every island has a theory that ties all of her cords, and this is it.

@@ -1,0 +1,140 @@
+// A rival is a theory that a player could hold with good reason, and still be wrong. Unlike a
+// suspect, it may count in a way that no island does.
+import ./choices { Choices, ways_where }
+import ./grammar { Grammar, Quantity, Sign, quantities }
+import ./language { Language }
+import ./marks { fill_in, misses }
+import ./theory { Theory }
+
+// It fits each cord, has meanings only for their knots, and ties every number with no "?".
+pub spec fn is_plausible(theory: Theory, keeper: Language, piles: [Quantity]) -> Bool {
+  is_whole = every quantity: Quantity { not theory.tie(quantity).has(none) }
+  fits_all(theory, keeper, piles) and is_in_the_notebook(theory, keeper, piles) and is_whole
+}
+
+spec fn fits_all(theory: Theory, keeper: Language, piles: [Quantity]) -> Bool {
+  every pile in piles { theory.fits(pile, keeper.tie(pile)) }
+}
+
+spec fn is_in_the_notebook(theory: Theory, keeper: Language, piles: [Quantity]) -> Bool {
+  every sign: Sign {
+    if sign != :bead and theory.knot(sign) is some(knot) {
+      any pile in piles { keeper.tie(pile).has(knot) }
+    }
+  }
+}
+
+// The pile that would rule out the most rivals, or none if the piles so far have left none.
+pub fn most_telling(keeper: Language, piles: [Quantity]) -> Quantity? {
+  claim (result is none) == every theory: Theory {
+    if is_plausible(theory, keeper, piles) {
+      every quantity: Quantity { theory.fits(quantity, keeper.tie(quantity)) }
+    }
+  }
+
+  missed = plausible_theories(keeper, piles).flat_map(theory => misses(theory, keeper))
+  if missed.is_empty() { return none }
+  quantities().min_by(pile => -missed.count(other => other == pile))
+}
+
+fn plausible_theories(keeper: Language, piles: [Quantity]) -> List<Theory> {
+  claim every theory in result { is_plausible(theory, keeper, piles) }
+  claim every theory: Theory {
+    if is_plausible(theory, keeper, piles) {
+      any found in result { ties_alike(found, theory) }
+    }
+  }
+
+  // Nearly every way would tie some cord too long or too short, which is quick to see.
+  lengths = piles.map(pile => keeper.tie(pile).size)
+  ways = ways_where(way => has_lengths(way, piles, lengths))
+  prove every theory: Theory {
+    if is_plausible(theory, keeper, piles) { ways.has(theory.choices) }
+  } by {
+    if is_plausible(theory, keeper, piles) {
+      prove has_lengths(theory.choices.grammar(), piles, lengths)
+    }
+  }
+
+  var plausible = List<Theory>()
+  for i, way in ways {
+    invariant every theory in plausible { is_plausible(theory, keeper, piles) }
+    invariant every theory: Theory {
+      if is_plausible(theory, keeper, piles) and ways[..i].has(theory.choices) {
+        any found in plausible { ties_alike(found, theory) }
+      }
+    }
+
+    best = best_fit(way, keeper, piles)
+    prove every theory: Theory {
+      if is_plausible(theory, keeper, piles) and theory.choices == way {
+        ties_alike(best, theory) and is_plausible(best, keeper, piles)
+      }
+    } by {
+      if is_plausible(theory, keeper, piles) and theory.choices == way {
+        cords_fix_the_meanings(theory, best, keeper, piles)
+      }
+    }
+
+    if piles.all(pile => best.fits(pile, keeper.tie(pile)))
+        and quantities().all(quantity => not best.tie(quantity).has(none)) {
+      plausible.push(best)
+    }
+  }
+
+  plausible
+}
+
+fn has_lengths(grammar: Grammar, piles: [Quantity], lengths: [Int]) -> Bool {
+  require lengths.size == piles.size
+  claim result == every i, pile in piles { grammar.spell(pile).size == lengths[i] }
+
+  for i, pile in piles {
+    if grammar.count_signs(pile) != lengths[i] { return false }
+  }
+
+  true
+}
+
+spec fn ties_alike(a: Theory, b: Theory) -> Bool {
+  a.choices == b.choices and every sign: Sign { a.knot(sign) == b.knot(sign) }
+}
+
+// Each knot in the notebook hangs on some cord, and there its meaning follows from the choices.
+proof fn cords_fix_the_meanings(theory: Theory, best: Theory, keeper: Language, piles: [Quantity]) {
+  require is_plausible(theory, keeper, piles)
+  require theory.builds_on(best) and fits_all(best, keeper, piles)
+  claim ties_alike(best, theory)
+  claim every quantity: Quantity { best.tie(quantity) == theory.tie(quantity) }
+
+  prove every pile in piles {
+    every knot in keeper.tie(pile) {
+      any sign: Sign { theory.knot(sign) == knot and best.knot(sign) == knot }
+    }
+  }
+
+  prove every sign: Sign { best.knot(sign) == theory.knot(sign) }
+}
+
+fn best_fit(choices: Choices, keeper: Language, piles: [Quantity]) -> Theory {
+  claim result.choices == choices and is_in_the_notebook(result, keeper, piles)
+  claim every fuller: Theory {
+    if fuller.choices == choices and fits_all(fuller, keeper, piles) {
+      fuller.builds_on(result) and fits_all(result, keeper, piles)
+    }
+  }
+
+  var theory = Theory.choosing(choices)
+  for i, pile in piles {
+    invariant theory.choices == choices and is_in_the_notebook(theory, keeper, piles)
+    invariant every fuller: Theory {
+      if fuller.choices == choices and fits_all(fuller, keeper, piles) {
+        fuller.builds_on(theory) and fits_all(theory, keeper, piles[..i])
+      }
+    }
+
+    theory = fill_in(theory, pile, keeper.tie(pile))
+  }
+
+  theory
+}
