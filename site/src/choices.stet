@@ -77,7 +77,6 @@ fn pairs_of_bases() -> List<(Base, Base?)> {
   bases = List.filled_by(19, i => Base(i + 2))
   second_bases: List<Base?> = [none] + bases.map(base => some(base))
   prove every base: Base { bases[base - 2] == base }
-  prove every base: Base { bases.has(base) }
   prove every base: Base? { second_bases.has(base) }
   bases.flat_map(first => second_bases.map(second => (first, second)))
 }

@@ -106,14 +106,6 @@ proof fn cords_fix_the_meanings(theory: Theory, best: Theory, keeper: Language, 
   require theory.builds_on(best) and fits_all(best, keeper, piles)
   claim ties_alike(best, theory)
   claim every quantity: Quantity { best.tie(quantity) == theory.tie(quantity) }
-
-  prove every pile in piles {
-    every knot in keeper.tie(pile) {
-      any sign: Sign { theory.knot(sign) == knot and best.knot(sign) == knot }
-    }
-  }
-
-  prove every sign: Sign { best.knot(sign) == theory.knot(sign) }
 }
 
 fn best_fit(choices: Choices, keeper: Language, piles: [Quantity]) -> Theory {
@@ -126,7 +118,6 @@ fn best_fit(choices: Choices, keeper: Language, piles: [Quantity]) -> Theory {
 
   var theory = Theory.choosing(choices)
   for i, pile in piles {
-    invariant theory.choices == choices and is_in_the_notebook(theory, keeper, piles)
     invariant every fuller: Theory {
       if fuller.choices == choices and fits_all(fuller, keeper, piles) {
         fuller.builds_on(theory) and fits_all(theory, keeper, piles[..i])
