@@ -1,8 +1,9 @@
 import test_tabs { BrowserTab, css }
 import ./helpers {
-  choose, enter_storehouse, knots_in, land_on, lose, offer, read_as, rukahi, speech,
+  choose, enter_storehouse, knots_in, land_on, lose, nirimo, offer, read_as, rukahi, speech, teniso,
   theorize_on_namoni, theorize_on_vamoni, tie, vamoni,
 }
+import ./island { Island }
 
 with test_tabs
 
@@ -26,8 +27,10 @@ test "the right answer mends the record, and every knot gets its true worth" {
     "The seed is worth 5.",
     "The ring is worth 20.",
     "The diamond is worth 100.",
-    "The barrel takes 1 away, for a count that’s 1 short of a multiple of 5.",
-    "The tassel marks whole dozens, and the other knots count them.",
+    "The barrel takes 1 away, for a count that’s 1 short of a multiple of 5. "
+      + "It hangs below all the other knots but the tassel.",
+    "The tassel marks whole dozens, and the other knots count them. "
+      + "It’s tied for just the multiples of 12. It hangs at the very bottom.",
   ]
 
   // Each pile is the first to show some knot, apart from 3, which shows where subtraction stops,
@@ -68,10 +71,13 @@ test "two wrong answers end the game, and a reload doesn't give a try back" {
   expect knots_in(tab, ".old-record > :nth-child(4)") == "clover ring bead seed bead bow"
   expect tab.texts(css(".secrets li")) == [
     "The bow counts 1 of its place.",
-    "The seed counts 5 of its place.",
-    "The ring takes 1 away, for a count up to 2 short of a multiple of 10.",
-    "The clover sets aside the first dozen, and the other knots count what’s left.",
-    "The bead parts the places, which are worth 1, 10 and 60.",
+    "The seed counts 5 of its place. It’s tied as often as it fits. It hangs below any bow of that place.",
+    "The ring takes 1 away, for a count up to 2 short of a multiple of 10. "
+      + "It hangs above all the other knots but the clover.",
+    "The clover sets aside the first dozen, and the other knots count what’s left. "
+      + "It hangs at the very top.",
+    "The bead parts the places, which are worth 1, 10 and 60. "
+      + "A smaller place that’s empty still has its bead.",
   ]
 
   tab.click("Sail on")
@@ -101,6 +107,27 @@ test "the marks are for the last try, and any one that's missed loses the game" 
   expect has_won or not speech(tab).contains("You misread all three")
   expect tab.texts(css("#outcome"))
     == [if has_won { "The record is whole again" } else { "The cords kept their secret" }]
+}
+
+fn secrets_of(island: Island) -> List<Text> {
+  tab = land_on(island)
+  enter_storehouse(tab)
+  lose(tab)
+  tab.texts(css(".secrets li"))
+}
+
+test "the ending says where minus one and the dozen hang, so 72 is seed, clover, tassel" {
+  expect secrets_of(teniso).last_where(secret => secret.starts_with("The clover"))
+    == "The clover takes 1 away, for a count that’s 1 short of a multiple of 7. "
+      + "It hangs below all the other knots but the tassel."
+}
+
+test "it says nothing of the twists that an island lacks" {
+  expect secrets_of(nirimo) == [
+    "The {nirimo.language().knot(:one).name} counts 1 of its place.",
+    "The bead parts the places, which are worth 1, 4, 24 and 96. "
+      + "A smaller place that’s empty still has its bead.",
+  ]
 }
 
 fn reckoning(tab: BrowserTab) -> List<Text> { tab.texts(css(".secrets p"))[2..] }
