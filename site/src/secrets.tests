@@ -41,6 +41,7 @@ test "beads and bases 5 and 3 make four places" {
 
 // Someone who has heard the closing explanation, and knows nothing else about the island.
 type Pupil {
+  secrets: List<Secret>,
   bases: List<Int>,
   is_largest_first: Bool,
   places: List<Int> = [1],
@@ -53,16 +54,17 @@ type Pupil {
 
 fn Pupil.new(opening: Str, secrets: [Secret]) -> Pupil {
   is_largest_first = opening.contains("the largest place at the top")
-  var pupil = Pupil { bases: numbers_in(opening), is_largest_first }
+  var pupil = Pupil { secrets, bases: numbers_in(opening), is_largest_first }
   for secret in secrets {
-    match (secret.meaning.words().list()[0], numbers_in(secret.meaning)[..]) {
+    (sentence, _) = secret.meaning.cut('.')
+    match (sentence.words().list()[0], numbers_in(sentence)[..]) {
       ("is" | "counts", [worth]) => pupil.worths.push((worth, secret.knot))
       ("takes", [1, reach, round]) => pupil.debt = (secret.knot, reach, round)
       ("sets", []) => pupil.first_dozen = secret.knot
       ("marks", []) => pupil.whole_dozens = secret.knot
       ("parts", _) => {
         pupil.bead = secret.knot
-        pupil.places = numbers_in(secret.meaning)
+        pupil.places = numbers_in(sentence)
       }
       else => panic("the pupil doesn't follow")
     }
@@ -72,37 +74,77 @@ fn Pupil.new(opening: Str, secrets: [Secret]) -> Pupil {
   pupil
 }
 
-// Returns the knots from the top down, each with what the pupil would chalk beside it.
-fn Pupil.tie(self, quantity: Int) -> List<(Knot, Text)> {
-  var left = quantity, small_end = List<(Knot, Text)>()
+fn Pupil.was_told(self, knot: Knot, words: Str) -> Bool {
+  @secrets.any(secret => secret.knot == knot and secret.meaning.contains(words))
+}
+
+// Whether the explanation puts one knot above another, when no bead parts them.
+fn Pupil.hangs_above(self, upper: Knot, lower: Knot) -> Bool {
+  @was_told(upper, "hangs at the very top")
+    or @was_told(lower, "hangs at the very bottom")
+    or @was_told(upper, "hangs above any {lower.name} of that place")
+    or @was_told(lower, "hangs below any {upper.name} of that place")
+    or @is_outermost(upper, "above", lower)
+    or @is_outermost(lower, "below", upper)
+}
+
+fn Pupil.is_outermost(self, knot: Knot, side: Str, other: Knot) -> Bool {
+  @was_told(knot, "hangs {side} all the other knots")
+    and not @was_told(knot, "but the {other.name}.")
+}
+
+// Knots with their chalk, from the top down.
+type Run = List<(Knot, Text)>
+
+// The pupil never guesses which of two runs goes on top.
+fn Pupil.join(self, a: Run, b: Run) -> Run {
+  is_above = a.all(((one, _)) => b.all(((other, _)) => @hangs_above(one, other)))
+  is_below = a.all(((one, _)) => b.all(((other, _)) => @hangs_above(other, one)))
+  expect a.is_empty() or b.is_empty() or is_above != is_below
+  if is_above { a + b } else { b + a }
+}
+
+fn Pupil.tie(self, quantity: Int) -> Run {
+  var left = quantity, dozens = Run(), debts = Run()
   if @first_dozen is some(knot) and left >= 12 {
-    small_end.push((knot, "12"))
+    dozens.push((knot, "12"))
     left -= 12
   }
 
   if @whole_dozens is some(knot) and left % 12 == 0 {
-    small_end.push((knot, "×12"))
+    dozens.push((knot, "×12"))
     left /= 12
   }
 
   if @debt is some((knot, reach, round)) and left % round >= round - reach {
     while left % round != 0 {
-      small_end.push((knot, "−1"))
+      debts.push((knot, "−1"))
       left += 1
     }
   }
 
-  var cord = List<(Knot, Text)>()
+  @join(dozens, @join(debts, @tie_places(left)))
+}
+
+fn Pupil.tie_places(self, count: Int) -> Run {
+  var left = count, cord = Run()
   for place in reverse @places {
-    if @bead is some(knot) and not cord.is_empty() { cord.push((knot, "")) }
+    if @bead is some(knot) and not cord.is_empty() { cord = @add_smaller(cord, [(knot, "")]) }
+    var digit = Run()
     for (worth, knot) in reverse @worths {
-      cord.grow_by(left / (worth * place), (knot, "{worth * place}"))
+      run = List.filled(left / (worth * place), (knot, "{worth * place}"))
+      digit = if @bead is none { @add_smaller(digit, run) } else { @join(digit, run) }
       left %= worth * place
     }
+
+    cord = @add_smaller(cord, digit)
   }
 
-  cord.extend(small_end.reversed())
-  if @is_largest_first { cord } else { cord.reversed() }
+  cord
+}
+
+fn Pupil.add_smaller(self, larger: Run, smaller: Run) -> Run {
+  if @is_largest_first { larger + smaller } else { smaller + larger }
 }
 
 test "from the explanation alone, a pupil can tie and label every cord of every grammar" {
