@@ -117,9 +117,15 @@ fn secrets_of(island: Island) -> List<Text> {
 }
 
 test "the ending says where minus one and the dozen hang, so 72 is seed, clover, tassel" {
-  expect secrets_of(teniso).last_where(secret => secret.starts_with("The clover"))
-    == "The clover takes 1 away, for a count that’s 1 short of a multiple of 7. "
+  secrets = secrets_of(teniso)
+  expect secrets.has(
+    "The clover takes 1 away, for a count that’s 1 short of a multiple of 7. "
       + "It hangs below all the other knots but the tassel."
+  )
+  expect secrets.has(
+    "The tassel marks whole dozens, and the other knots count them. "
+      + "It’s tied for just the multiples of 12. It hangs at the very bottom."
+  )
 }
 
 test "it says nothing of the twists that an island lacks" {

@@ -45,7 +45,10 @@ pub data Secret { key knot: Knot, meaning: Text }
 pub fn explain_knots(language: Language) -> List<Secret> {
   in_use = language.knots_in_use()
   signs = Sign.all.filter(sign => in_use.has(language.knot(sign)))
-  signs.map(sign => Secret { knot: language.knot(sign), meaning: explain(language.grammar, sign) })
+  signs.map(sign => {
+    sentences = [explain(language.grammar, sign)] + explain_tying(language, sign)
+    Secret { knot: language.knot(sign), meaning: sentences.join(" ") }
+  })
 }
 
 fn explain(grammar: Grammar, sign: Sign) -> Text {
@@ -56,6 +59,32 @@ fn explain(grammar: Grammar, sign: Sign) -> Text {
     :dozen => "sets aside the first dozen, and the other knots count what’s left."
     _ if grammar.places == :own_signs => "is worth {grammar.worth(sign)}."
     else => "counts {grammar.worth(sign)} of its place."
+  }
+}
+
+// Where a knot hangs, and when it's tied, if that doesn't follow from the order of the places.
+fn explain_tying(language: Language, sign: Sign) -> List<Text> {
+  grammar = language.grammar
+  (small_end, toward_small, toward_large) = if grammar.is_largest_first {
+    ("bottom", "below", "above")
+  } else {
+    ("top", "above", "below")
+  }
+
+  match sign {
+    :dozen if grammar.dozens == :counted => [
+      "It’s tied for just the multiples of {dozen}.",
+      "It hangs at the very {small_end}.",
+    ]
+    :dozen => ["It hangs at the very {small_end}."]
+    :debt if grammar.dozens == :ordinary => ["It hangs {toward_small} all the other knots."]
+    :debt => ["It hangs {toward_small} all the other knots but the {language.knot(:dozen).name}."]
+    :bundle => [
+      "It’s tied as often as it fits.",
+      "It hangs {toward_large} any {language.knot(:one).name} of that place.",
+    ]
+    :bead => ["A smaller place that’s empty still has its bead."]
+    else => []
   }
 }
 

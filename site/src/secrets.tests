@@ -35,8 +35,11 @@ test "a single base is explained as one" {
 
 test "beads and bases 5 and 3 make four places" {
   language = Language(Grammar { first_base: 5, second_base: 3, places: :beads })
-  expect explain_knots(language).map(secret => secret.meaning)
-    == ["counts 1 of its place.", "parts the places, which are worth 1, 5, 15 and 75."]
+  expect explain_knots(language).map(secret => secret.meaning) == [
+    "counts 1 of its place.",
+    "parts the places, which are worth 1, 5, 15 and 75. "
+      + "A smaller place that’s empty still has its bead.",
+  ]
 }
 
 // Someone who has heard the closing explanation, and knows nothing else about the island.
