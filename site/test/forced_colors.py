@@ -7,6 +7,12 @@ import functools, http.server, json, os, shutil, subprocess, sys, tempfile, thre
 
 CHROMIUM = os.environ.get("CHROME_PATH") or shutil.which("chromium") or shutil.which("google-chrome")
 BLACK, WHITE, CREAM = "rgb(0, 0, 0)", "rgb(255, 255, 255)", "rgb(243, 230, 200)"
+THEMES = [
+    ("active", "light", BLACK, WHITE),
+    ("active", "dark", WHITE, BLACK),
+    ("none", "light", CREAM, None),
+    ("none", "dark", CREAM, None),
+]
 
 
 class Site(http.server.SimpleHTTPRequestHandler):
@@ -69,14 +75,54 @@ class Tab:
         self.browser.wait()
 
 
-def play(tab, url, ink):
+# For each piece of text in a drawing: its color, the color behind it, and whether it's blurred.
+LOOKS = """[...document.querySelectorAll('svg text')].map(text => {
+    const around = [];
+    for (let it = text; it; it = it.parentElement) around.push(getComputedStyle(it));
+    const disc = text.parentElement.querySelector(':scope > circle');
+    const behind = disc ? getComputedStyle(disc).fill
+        : around.map(it => it.backgroundColor).find(color => color.startsWith('rgb('));
+    return [around[0].fill, behind, around.some(it => it.filter != 'none')];
+})"""
+
+
+def play(tab, url, ink, paper):
+    def expect_legible(chalk):
+        """Waits for that chalk to show, and then checks all that's on the page."""
+        tab.run(f"!!document.querySelector({json.dumps(chalk)})")
+        for fill, behind, is_blurred in tab.run(LOOKS):
+            assert fill == ink, f"beside {chalk}, some chalk is {fill}, and should be {ink}"
+            assert paper is None or (behind, is_blurred) == (paper, False), (chalk, behind, is_blurred)
+
     tab.call("Page.navigate", url=f"{url}/?island=fiendish-290")
     tab.run("document.body.textContent.includes('Vamoni')")
     tab.type("Grains in the pile", "19")
     tab.click("Offer the pile")
     tab.type("Meaning of the ring", "20")
-    fill = tab.run("getComputedStyle(document.querySelector('.pegs text')).fill")
-    assert fill == ink, f"the chalk is {fill}, and should be {ink}"
+    expect_legible(".pegs text")
+
+    tab.click("How to play")
+    expect_legible(".guide text")
+    tab.click("Back to the cords")
+
+    tab.click("Start a theory")
+    tab.type("Try a number", "21")
+    expect_legible(".tried text")
+    tab.click("19")
+    expect_legible(".comparison .yours text")
+    tab.click("Back to the cords")
+
+    tab.click("Go to the storehouse")
+    tab.click("I’m ready")
+    expect_legible(".storehouse text")
+
+    for crop in ["Barley", "Millet", "Rice"]:
+        tab.type(crop, "1")
+    for _ in range(2):
+        tab.click("Tie the bow")
+        tab.click("Show the keeper")
+    expect_legible(".outcome text")
+    expect_legible(".reckoning text")
 
 
 def main():
@@ -88,15 +134,14 @@ def main():
     files = functools.partial(Site, directory=os.environ["SITE"])
     server = http.server.ThreadingHTTPServer(("127.0.0.1", 0), files)
     threading.Thread(target=server.serve_forever, daemon=True).start()
-    themes = [("active", "light", BLACK), ("active", "dark", WHITE), ("none", "light", CREAM)]
-    for forced, scheme, ink in themes:
+    for forced, scheme, ink, paper in THEMES:
         with tempfile.TemporaryDirectory(ignore_cleanup_errors=True) as profile:
             tab = Tab(profile)
             try:
                 tab.call("Emulation.setEmulatedMedia", features=[
                     {"name": "forced-colors", "value": forced},
                     {"name": "prefers-color-scheme", "value": scheme}])
-                play(tab, f"http://127.0.0.1:{server.server_port}", ink)
+                play(tab, f"http://127.0.0.1:{server.server_port}", ink, paper)
             finally:
                 tab.close()
 
