@@ -12,6 +12,12 @@
 text { fill: var(--paper); font-size: 15px }
 .fray { stroke: #b9a07a; stroke-width: 1.3; stroke-linecap: round }
 
+/* Forced colors change the wall but not a drawing, and a shadow would smudge dark chalk. */
+@media (forced-colors: active) {
+  .cord { filter: none }
+  text { fill: CanvasText }
+}
+
 @keyframes sway {
   0% { rotate: 4deg }
   30% { rotate: -2.5deg }

@@ -8,5 +8,10 @@ path { fill: none; stroke-linecap: round; stroke-linejoin: round }
 text { fill: var(--paper); font-size: 16px; font-weight: 700; text-anchor: middle }
 .knot-icon { display: block; flex: none; width: 48px; height: 36px }
 
+@media (forced-colors: active) {
+  .unknown { fill: Canvas; stroke: CanvasText }
+  text { fill: CanvasText }
+}
+
 [data-knot] { animation: tighten 0.3s ease-out }
 @keyframes tighten { from { scale: 1.8; opacity: 0 } }

@@ -18,6 +18,9 @@
 .marked { display: block; width: 100%; padding: 0; border-radius: 8px; text-align: center }
 .marked:hover { background: #ffffff0d }
 
+/* Forced colors would give it a border, which would run through the chalk. */
+@media (forced-colors: active) { .marked { border-width: 0 } }
+
 /* Each mark has its own words and icon, and all are as tall, so that the cords still line up. */
 .fit {
   position: relative;

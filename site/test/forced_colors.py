@@ -108,6 +108,8 @@ def play(tab, url, ink, paper):
     tab.click("Start a theory")
     tab.type("Try a number", "21")
     expect_legible(".tried text")
+    border = tab.run("getComputedStyle(document.querySelector('.marked')).borderRightWidth")
+    assert paper is None or border == "0px", "a border runs through the chalk"
     tab.click("19")
     expect_legible(".comparison .yours text")
     tab.click("Back to the cords")
