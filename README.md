@@ -15,11 +15,21 @@ bundle several units into one knot, or save a knot for a dozen.
 New island offers three levels, and Share copies a link to the same puzzle. The browser keeps your game.
 
     stet run --watch    # serves the page, and needs Node 22.15 or later
-    stet test           # some of the tests need Chromium
+    stet test --scripts # some of the tests need Chromium, and one needs Python
     stet prove
     stet release        # writes site/dist, to be served at the top of a site
 
 It's written in Stet, whose pages are experimental. It has only been tried in Chromium.
+
+## Limits
+
+- A tab that hasn't heard of a voyage may still offer piles or write notes on the next island.
+- A save that can't be read gives a new game, without a word.
+- "New island" may lead to one that's already deciphered.
+- Complete cords needn't show a bundle beside the ones of its place. Every theory hangs it toward the large
+  end, as she does, so "Try a number" shows that, but on 96 of the 884 ways the hints' cords don't.
+- An older version of the page doesn't know that a test avoids the whole lesson. If one is still open in another
+  tab, and saves a game that's in the storehouse, that game goes back to the test that the older page would set.
 
 ## Taking back a pile
 
@@ -79,8 +89,8 @@ These limits go for every rule below:
 - **A proof says nothing of a step that crashes.** Working out an island's cords, its test and the stage of a
   game is proved to finish without crashing, unless the stack or memory runs out. Elsewhere, indexes and sums
   are checked as the page runs.
-- **A save is checked as it's loaded.** One that can't be read gives a new game, with no message. So does one
-  with too many piles or tries, or with a pile that's repeated or out of range.
+- **A save is checked as it's loaded.** One with too many piles or tries, or with a pile that's repeated or out
+  of range, counts as one that can't be read.
 
 ### The cords
 
@@ -103,27 +113,33 @@ These limits go for every rule below:
 **It avoids the numbers that were asked on this visit, even one that was taken back.**
 
 - *Proved:* that rule, for the three harvests and their total. The total is their sum, the four numbers
-  differ, and they stay the same once seen.
+  differ, and no move changes them once they've been seen.
+- *Only tested:* a game that an older page saved in the storehouse, or finished, keeps its test and its result.
 - *Only tested,* with one set of piles for each way of counting: the test has each of its island's twists.
   With other piles it may not, since avoiding them comes first.
 
-The next two rules are proved for these *features* of a cord: each kind of knot, its first three beads, an
-empty place, and having a right way up. **They aren't proved for how two kinds of knot go together on one
-cord,** and there the second rule is broken today. A total may need both minus one and a dozen, in an order
-that no cord has shown. See bug 1 in [REVIEWS.md](REVIEWS.md).
+The next two rules go by these *features* of a cord: each kind of knot, its first three beads, an empty place,
+having a right way up, and having both minus one and the dozen, which shows which of them hangs lower.
 
 **It uses only features that the player could have uncovered.** It may use anything that some ten piles could
 have shown, whichever ones the player chose, since choosing well is the puzzle.
 
-- *Proved:* each island has a *lesson* of at most ten piles, whose cords show every feature that the test
-  uses. None of those piles is in the test.
-- *Only tested,* for all 884 ways of counting: the lesson rules out the other 883, as by showing how far
-  subtraction reaches.
+- *Proved:* each island has a *lesson* of at most ten piles, whose cords show every feature that the island
+  has. None of those piles is in the test, unless an older page set it. Such a test avoids only the lesson's
+  first piles, its *outline*.
+- *Only tested,* for all 884 ways of counting: the lesson's cords are complete, and are what a player gets by
+  taking every hint from a bare wall. They're the piles that the ending says "give it all away".
 
-**While a pile is left, the page urges the player to the storehouse only if their cords show everything
-that the test could use, and warns them before they go if they don't.** The cords are *complete* when
-Hint has nothing left to suggest: only one way of counting fits, and they show every feature that the island
-has. Until the player enters the storehouse:
+**While a pile is left, the page urges the player to the storehouse only if their cords settle how she ties
+every number, and warns them before they go if they don't.** The cords are *complete* when Hint has nothing
+left to suggest, which takes three things:
+
+1. Only one of the islands' ways of counting fits. The bar and its count go by this alone.
+2. They show every feature that the island has.
+3. Every theory that fits them all, and ties 1 to 150 with no "?", ties all 150 as she does. That's any theory
+   that the notebook can state with the knots on the wall, whether or not an island counts so.
+
+Until the player enters the storehouse:
 
 - The wall asks "Can you see it?" only when the cords are complete. If one way fits and they aren't, it
   says that they don't show all of it. From the first pile on, it also counts any unseen knots, as the
@@ -140,8 +156,10 @@ Of that rule:
 - *Proved,* while a pile is left: if the island has a feature that the player's cords lack, the button is
   unlit, the wall doesn't ask, and the question warns. The button is lit, and the warning left out, just when
   Hint has nothing to suggest.
+- *Proved,* while a pile is left: if the button is lit, no theory that fits the cords, with their knots and no
+  "?", ties any number wrongly. The search for such a theory finds one just when there is one.
 - *Proved:* the test begins only on the island that was shown, and with every cord that was shown.
-- *Only tested:* finding the ways that still fit, which pile Hint suggests, the number of unseen knots, the
+- *Only tested:* finding the islands' ways that still fit, which pile Hint suggests, the number of unseen knots, the
   other wording, and the light after ten piles.
 
 **The warnings give no answer away.** They name no knot and no pile, and depend only on the island's way of
@@ -188,8 +206,7 @@ lost just when two tries haven't. This is proved, and so are these:
 
 - A game has at most ten cords on the wall, and two tries. A repeated pile or answer costs nothing, and no
   pile is accepted once the test has been seen.
-- The answer that's marked is the one that the player put together, and the basket has every knot that a
-  total could need.
+- The basket has every knot that a total could need.
 - During a visit, no move gives back a try, or changes a win or a loss. Only "Take back" gives back a pile.
 - Sailing loses nothing of an unfinished game, not even a jotting, unless the player agreed to give
   up that island's game.
@@ -197,6 +214,16 @@ lost just when two tries haven't. This is proved, and so are these:
 
 *Only tested:* reading a number from what's typed, untying or moving a knot, and that the page asks before
 sailing.
+
+**A try is only ever spent on the answer that's on the screen.** While a knot of the total is lifted, "Show
+the keeper" is disabled, and the words beside it say why. If another tab has changed the game or the answer,
+pressing it marks nothing, shows the game that's there now, and says so. The second click of a double click
+is ignored, and so is a held Enter.
+
+- *Proved:* the answer that's marked is the one that the tab had written down, in the game that it showed.
+  It's turned away for that reason just when the saved game or answer is another.
+- *Only tested,* with drawn clicks, keys and drags in Chromium: the screen shows what's written down whenever
+  she can be shown it. The double click and the held Enter are only tested too.
 
 **At most one pile is taken back in a visit, and none once the storehouse has been entered.** This is
 proved, and so are these:
@@ -215,9 +242,11 @@ once. That it starts afresh is only tested.
 
 ### Rules that are only tested
 
-- The closing explanation is enough to tie and label every number, and names no knot or place that isn't
-  used. That's tried for every number in all 884 ways, but the test already knows where minus one and a dozen
-  hang, which the explanation doesn't say. See bug 2 in REVIEWS.md.
+- The closing explanation is enough to tie and label every number, in order, and names no knot or place that
+  isn't used. That's tried for every number in all 884 ways, by a pupil who takes the order of the knots from
+  its words alone. It says where minus one, the dozen and bundles hang.
+- With forced colors, light or dark, all chalk has the color of the page's other words. A page test can't
+  force colors, so site/test/forced_colors.py does.
 - The next island counts in a different way, and a hundred in a row at one level don't repeat. To keep
   that true after island 99999, the numbers start over at the one whose way of counting is due, and not at 1.
 - The keeper's other remarks, and the marks that are shown at the end.
@@ -233,6 +262,7 @@ It's in site/src, where a way of counting is called a *grammar*. These files hav
 | grammar, language | How a number becomes signs, and signs become knots |
 | catalog, island | Which ways of counting there are, and which one an island has |
 | evidence, lesson | What some cords reveal, and which piles reveal everything |
+| rivals | Which theories fit some cords, and are still wrong |
 | advice | What the player is told about whether their cords are enough |
 | trial, game | The final test, and the course of a game |
 | fairness | What makes a test fair, for the proofs alone |
@@ -244,8 +274,9 @@ It's in site/src, where a way of counting is called a *grammar*. These files hav
 | runs, verdict, secrets | How cords, mistakes and grammars are put into words |
 
 session and tying hold the state, and the other files are views. An island is worked out from its level
-and number, so a change to the catalog changes the puzzle behind each saved game and link. A test pins
-one island of each grammar, so that doesn't happen unnoticed.
+and number, so a change to the catalog changes the puzzle behind each saved game and link. A test avoids its
+lesson, so a change to the hints or to a theory's choices may do the same. Tests pin one island of each grammar,
+so that doesn't happen unnoticed.
 
 The page uses Stet's look, icons, dialogs and toasts, extra/sortable for the total's knots, and the select
 from menus for a knot's meaning. The theory's six choices are the browser's own selects, since their
