@@ -1,8 +1,8 @@
-import json
-import test_tabs { css, open_blank_tab }
+import test_tabs { css }
 import ./grammar { Dozens, Places, Sign, quantities }
+import ./helpers { open_journal }
 import ./island { Island }
-import ./journal { Journal, storage_key }
+import ./journal { Journal }
 import ./lesson { lesson_for, outline_for }
 import ./odometer { pattern, spell_slowly }
 
@@ -86,9 +86,7 @@ test "the wall counts as many unseen knots as the notebook has blank cards" (
   var journal = Journal(island)
   for pile in piles { _ = journal.offer(pile) }
 
-  tab = open_blank_tab()
-  tab.store(:local, storage_key, json.encode(journal))
-  tab.visit("/")
+  tab = open_journal(journal)
   cards = tab.count(css(".unseen"))
   (_, rest) = tab.texts(css(".doubt p"))[0].cut_text("You haven’t seen ")
   expect rest == if cards == 0 { none } else { some("{cards} of her knots.") }

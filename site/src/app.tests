@@ -1,7 +1,7 @@
-import json
-import test_tabs { BrowserTab, css, open_blank_tab, open_tab, wait }
+import test_tabs { BrowserTab, css, open_tab, wait }
 import ./helpers {
-  enter_storehouse, knots_in, land_on, offer, read_as, rukahi, speech, tie, vamoni,
+  enter_storehouse, knots_in, land_on, offer, open_save, read_as, rukahi, save_from_another_tab,
+  saved_journal, speech, tie, vamoni,
 }
 import ./journal { Journal, storage_key }
 
@@ -83,10 +83,10 @@ test "a tab that hasn't heard that the offerings are over ties nothing more" {
   }
 
   tab = land_on(vamoni)
-  tab.store(:local, storage_key, json.encode(journal), is_heard: false)
+  save_from_another_tab(tab, journal, is_heard: false)
   offer(tab, [146])
   expect knots_in(tab, ".in-hand") == "" and not tab.texts(css(".tag")).has("146")
-  expect json.try_decode<Journal>(tab.stored(:local, storage_key) else "") == journal
+  expect saved_journal(tab) == journal
 }
 
 test "hints lead to a single way of counting, and cost nothing until they're offered" {
@@ -136,13 +136,12 @@ fn game_shown(tab: BrowserTab) -> (List<Text>, Text) {
 test "however a visit begins, a reload or a second tab shows the same game" {
   set_time_limit(2m)
   arrival = Arrival.all[each(0..Arrival.all.size)]
-  tab = open_blank_tab()
-  if arrival == :with_damaged_save { tab.store(:local, storage_key, `{"game": 5}`) }
-  tab.visit(match arrival {
-    :newcomer | :with_damaged_save => "/"
-    :by_link => "/?island=fiendish-290"
-    :by_broken_link => "/?island=nowhere"
-  })
+  tab = match arrival {
+    :newcomer => open_tab("/")
+    :by_link => open_tab("/?island=fiendish-290")
+    :by_broken_link => open_tab("/?island=nowhere")
+    :with_damaged_save => open_save(`{"game": 5}`)
+  }
 
   make_move(tab, Move.all[each(0..Move.all.size)])
   shown = game_shown(tab)

@@ -51,11 +51,24 @@ pub fn numbers_in(text: Str) -> List<Int> {
   spaced.utf8_lossy().words().list().filter_map(word => word.to_int())
 }
 
-pub fn land_on(island: Island) -> BrowserTab {
+pub fn open_save(save: Str) -> BrowserTab {
   tab = open_blank_tab()
-  tab.store(:local, storage_key, json.encode(Journal(island)))
+  tab.store(:local, storage_key, save)
   tab.visit("/")
   tab
+}
+
+pub fn open_journal(journal: Journal) -> BrowserTab { open_save(json.encode(journal)) }
+
+pub fn land_on(island: Island) -> BrowserTab { open_journal(Journal(island)) }
+
+pub fn saved_journal(tab: BrowserTab) -> Journal {
+  json.try_decode<Journal>(tab.stored(:local, storage_key) else "") else panic("the game is saved")
+}
+
+// Saves as another tab would. If this one doesn't hear of it, it's left behind.
+pub fn save_from_another_tab(tab: BrowserTab, journal: Journal, is_heard: Bool = true) {
+  tab.store(:local, storage_key, json.encode(journal), is_heard: is_heard)
 }
 
 // Unlike `click`, this presses a button that's disabled, as a player can.

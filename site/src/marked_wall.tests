@@ -1,10 +1,9 @@
-import json
 import test_tabs { BrowserTab, css, open_tab }
 import ./helpers {
   choose, enter_storehouse, give, is_lit, knots_in, land_on, namoni, offer, question,
-  theorize_on_namoni, theorize_on_rukahi, theorize_on_vamoni,
+  save_from_another_tab, theorize_on_namoni, theorize_on_rukahi, theorize_on_vamoni,
 }
-import ./journal { Journal, storage_key }
+import ./journal { Journal }
 
 with test_tabs
 
@@ -114,7 +113,7 @@ test "her cord doesn't stay on show after another tab has started the island afr
   tab.click(css(".pegs > :nth-child(1) .marked"))
   var journal = Journal(namoni)
   journal.revise_theory(namoni, :start)
-  tab.store(:local, storage_key, json.encode(journal))
+  save_from_another_tab(tab, journal)
   expect tab.count(css("dialog")) == 0 and tab.count(css(".cord")) == 0
 }
 

@@ -1,8 +1,7 @@
-import json
 import test_tabs { BrowserTab, css, open_blank_tab, open_tab, wait }
 import ./helpers {
-  choose, give, is_lit, knots_in, land_on, namoni, nirimo, offer, question, read_as, rukahi, speech,
-  tie, vamoni, wall_says,
+  choose, give, is_lit, knots_in, land_on, namoni, nirimo, offer, open_save, question, read_as,
+  rukahi, save_from_another_tab, saved_journal, speech, tie, vamoni, wall_says,
 }
 import ./journal { Journal, storage_key }
 
@@ -112,15 +111,11 @@ test "a bare wall is unfinished work once a pile has been taken back, and the ne
   expect tab.has_text(css("hgroup"), "Nirimo") and take_back_buttons(tab) == ["Take back 7"]
 }
 
-fn saved(tab: BrowserTab) -> Journal {
-  json.decode<Journal>(tab.stored(:local, storage_key) else "")
-}
-
 type Elsewhere = offers_another | enters_storehouse | takes_it_back | offers_it_again | sails_on
 
 // The tab shows Nirimo's cords for 5 and 30. This returns what another tab has saved since.
 fn move_on(tab: BrowserTab, move: Elsewhere, is_heard: Bool) -> Journal {
-  var journal = saved(tab)
+  var journal = saved_journal(tab)
   match move {
     :offers_another => expect journal.offer(96) == :accepted
     :enters_storehouse => journal.enter_storehouse(journal.game)
@@ -129,7 +124,7 @@ fn move_on(tab: BrowserTab, move: Elsewhere, is_heard: Bool) -> Journal {
     :sails_on => expect journal.sail_to(vamoni, nirimo) and journal.offer(30) == :accepted
   }
 
-  tab.store(:local, storage_key, json.encode(journal), is_heard: is_heard)
+  save_from_another_tab(tab, journal, is_heard: is_heard)
   journal
 }
 
@@ -147,7 +142,7 @@ test "a tab that's behind takes nothing back, and shows the game that's there no
   offer(tab, [5, 30])
   journal = move_on(tab, move, false)
   tab.click("Take back 30")
-  expect saved(tab) == journal and not speech(tab).contains("Take your")
+  expect saved_journal(tab) == journal and not speech(tab).contains("Take your")
   expect on_the_wall(tab) == cords and take_back_buttons(tab) == buttons
 }
 
@@ -184,7 +179,7 @@ test "she doesn't go on refusing to untie another after another tab has started 
   tab = land_on(nirimo)
   offer(tab, [7])
   tab.click("Take back 7")
-  tab.store(:local, storage_key, json.encode(Journal(nirimo)))
+  save_from_another_tab(tab, Journal(nirimo))
   expect speech(tab).starts_with("Bring me grain")
 }
 
@@ -250,9 +245,7 @@ const old_save = `{"game":{"island":{"level":"fiendish","number":290},"asked":[1
   + `"draft":{"readings":{},"knots":[]},"deciphered":[]}`
 
 test "an older save hasn't used it, and one from the storehouse keeps its test" {
-  tab = open_blank_tab()
-  tab.store(:local, storage_key, old_save)
-  tab.visit("/")
+  tab = open_save(old_save)
   expect take_back_buttons(tab) == ["Take back 24"]
 
   tab.store(:local, storage_key, old_save.replace("false", "true"))

@@ -1,7 +1,7 @@
 // A test that has been seen never changes, even if the page that showed it would set another today.
 import json
-import test_tabs { BrowserTab, css, open_blank_tab }
-import ./helpers { is_lit, land_on, read_as, teniso, tie, wall_says }
+import test_tabs { BrowserTab, css }
+import ./helpers { is_lit, land_on, open_save, read_as, teniso, tie, wall_says }
 import ./journal { Journal, storage_key }
 
 with test_tabs
@@ -15,13 +15,6 @@ fn older_save(attempts: Str, has_seen_trial: Bool) -> Text {
     + "{has_seen_trial}"
     + `},`
     + `"notes":{"guesses":{},"jottings":""},"draft":{"readings":{},"knots":[]},"deciphered":[]}`
-}
-
-fn open_save(save: Str) -> BrowserTab {
-  tab = open_blank_tab()
-  tab.store(:local, storage_key, save)
-  tab.visit("/")
-  tab
 }
 
 fn expect_won_with_72(tab: BrowserTab) {

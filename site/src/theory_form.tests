@@ -1,9 +1,9 @@
-import json
-import test_tabs { BrowserTab, css, open_blank_tab, open_tab }
+import test_tabs { BrowserTab, css, open_tab }
 import ./helpers {
-  choose, give, land_on, namoni, nirimo, offer, rukahi, theorize_on_namoni, theory_of, vamoni,
+  choose, give, land_on, namoni, nirimo, offer, open_save, rukahi, save_from_another_tab,
+  saved_journal, theorize_on_namoni, theory_of, vamoni,
 }
-import ./journal { Journal, storage_key }
+import ./journal { Journal }
 
 with test_tabs
 
@@ -25,10 +25,6 @@ fn offered(tab: BrowserTab, knot: Str) -> Text {
   listed = tab.texts(css("[role=option]")).join(", ")
   tab.press("escape")
   listed
-}
-
-fn saved_theory(tab: BrowserTab) -> Theory? {
-  json.decode<Journal>(tab.stored(:local, storage_key) else "").theory
 }
 
 test "every island opens the same choices, and a bare wall has no knot to give a meaning to" {
@@ -57,7 +53,7 @@ test "each choice is saved, and the second base can go back to the same" {
   tab.reload()
   expect chosen(tab) == ["7", "3", "smallest", "beads", "2", "counted"]
   choose(tab, [("Second base", "the same")])
-  expect saved_theory(tab) == theory_of(
+  expect saved_journal(tab).theory == theory_of(
     [:first_base(7), :top(:smallest), :layout(:beads), :reach(2), :dozens(:counted)],
     [],
   )
@@ -92,7 +88,7 @@ test "a meaning can be taken, lost or given up, but a typed guess stays" {
   expect tab.count(css("select, .meaning")) == 0 and tab.is_focused("Start a theory")
   expect tab.value("Meaning of the bow") == "1?"
   tab.click("Start a theory")
-  expect saved_theory(tab) == Theory() and tab.is_focused(css("#theory"))
+  expect saved_journal(tab).theory == Theory() and tab.is_focused(css("#theory"))
 }
 
 test "arrowing past a meaning doesn't take it from another knot" {
@@ -110,9 +106,9 @@ test "two tabs work on one theory, and one that's behind undoes nothing" {
   give(second, [("barrel", "fourth place")])
   expect meanings(first, "bow barrel") == ["one", "fourth place"]
 
-  var journal = json.decode<Journal>(first.stored(:local, storage_key) else "")
+  var journal = saved_journal(first)
   journal.revise_theory(namoni, :choose(:reach(1)))
-  first.store(:local, storage_key, json.encode(journal), is_heard: false)
+  save_from_another_tab(first, journal, is_heard: false)
   choose(first, [("Dozens", "counted")])
   expect chosen(first) == ["5", "", "largest", "own_knots", "1", "counted"]
   expect chosen(second) == chosen(first)
@@ -122,9 +118,9 @@ test "a tab that hasn't heard of a voyage leaves the next island's theory alone"
   tab = theorize_on_namoni()
   var journal = Journal(nirimo)
   journal.revise_theory(nirimo, :start)
-  tab.store(:local, storage_key, json.encode(journal), is_heard: false)
+  save_from_another_tab(tab, journal, is_heard: false)
   if each(true, false) { tab.click("Rub it out") } else { choose(tab, [("First base", "6")]) }
-  expect saved_theory(tab) == Theory() and tab.value("First base") == "10"
+  expect saved_journal(tab).theory == Theory() and tab.value("First base") == "10"
 }
 
 test "a theory is unfinished work until it's rubbed out, and the next island has none" {
@@ -146,9 +142,7 @@ const old_save = `{"game":{"island":{"level":"fiendish","number":290},"asked":[1
   + `{"id":2,"knot":"ring"},{"id":3,"knot":"seed"},{"id":4,"knot":"bow"}]},"deciphered":[]}`
 
 test "an older save opens with its piles, guesses and used try, and no theory" {
-  tab = open_blank_tab()
-  tab.store(:local, storage_key, old_save)
-  tab.visit("/")
+  tab = open_save(old_save)
   expect tab.texts(css("[aria-label='Your cords'] .tag")) == ["1", "19", "24"]
   expect tab.value("Meaning of the seed") == "five" and tab.value("Jottings") == "Toes?"
   expect tab.has_text(css(".fault"), "Try once more.") and tab.is_visible("Start a theory")

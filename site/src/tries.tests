@@ -1,12 +1,14 @@
 // A try is only ever spent on the answer that's on the player's screen.
-import json
 import random { Rng }
 import test_tabs { BrowserTab, css, wait }
 import ./game { Answer }
 import ./grammar { Quantity }
-import ./helpers { enter_storehouse, land_on, namoni, press_on, read_as, tie, vamoni }
+import ./helpers {
+  enter_storehouse, land_on, namoni, open_journal, press_on, read_as, save_from_another_tab,
+  saved_journal, tie, vamoni,
+}
 import ./island { Island }
-import ./journal { Journal, storage_key }
+import ./journal { Journal }
 import ./language { Knot }
 import ./trial { Crop }
 
@@ -28,10 +30,7 @@ fn answer_on_screen(tab: BrowserTab) -> Answer {
   }
 }
 
-fn tries_spent(tab: BrowserTab) -> List<Answer> {
-  saved = json.try_decode<Journal>(tab.stored(:local, storage_key) else "")
-  saved?.game.attempts else panic("the game is saved")
-}
+fn tries_spent(tab: BrowserTab) -> List<Answer> { saved_journal(tab).game.attempts }
 
 type Row = Int where 0 <= it <= 2
 
@@ -128,9 +127,8 @@ fn with_answer(island: Island, cord: [Knot]) -> Journal {
 
 // The tab shows the right answer, and hasn't heard that `saved` has taken its place.
 fn left_behind(saved: Journal) -> BrowserTab {
-  tab = land_on(namoni)
-  tab.store(:local, storage_key, json.encode(with_answer(namoni, [:barrel, :tassel, :diamond])))
-  tab.store(:local, storage_key, json.encode(saved), is_heard: false)
+  tab = open_journal(with_answer(namoni, [:barrel, :tassel, :diamond]))
+  save_from_another_tab(tab, saved, is_heard: false)
   tab
 }
 

@@ -1,7 +1,9 @@
-import json
 import test_tabs { BrowserTab, css, open_tab, wait }
-import ./helpers { enter_storehouse, knots_in, land_on, offer, read_as, rukahi, tie, vamoni }
-import ./journal { Journal, storage_key }
+import ./helpers {
+  enter_storehouse, knots_in, land_on, offer, read_as, rukahi, save_from_another_tab, saved_journal,
+  tie, vamoni,
+}
+import ./journal { Journal }
 
 with test_tabs
 
@@ -169,9 +171,9 @@ test "a tab that hasn't heard of a game warns of it before sailing on" {
   _ = journal.offer(47)
   tab = land_on(vamoni)
   tab.click("New island")
-  tab.store(:local, storage_key, json.encode(journal), is_heard: false)
+  save_from_another_tab(tab, journal, is_heard: false)
   sail(tab, "Gentle")
-  expect json.try_decode<Journal>(tab.stored(:local, storage_key) else "") == journal
+  expect saved_journal(tab) == journal
   expect tab.has_text(css("dialog"), "your unfinished game on Vamoni.")
 
   sail(tab, "Gentle")

@@ -1,9 +1,8 @@
-import json
 import test_tabs { BrowserTab, css, open_tab }
 import ./grammar { Quantity }
 import ./helpers {
-  enter_storehouse, is_lit, land_on, namoni, nirimo, offer, question, read_as, speech, tie, vamoni,
-  wall_says,
+  enter_storehouse, is_lit, land_on, namoni, nirimo, offer, question, read_as,
+  save_from_another_tab, saved_journal, speech, tie, vamoni, wall_says,
 }
 import ./island { Island }
 import ./journal { Journal, storage_key }
@@ -145,10 +144,10 @@ test "a tab that hasn't heard of a new game doesn't start its test unwarned" {
   has_question = each(true, false)
   offer(tab, if has_question { [48, 4, 125] } else { [1, 2, 3, 5, 6, 7, 8, 10, 11, 12] })
   journal = Journal(each(namoni, nirimo))
-  tab.store(:local, storage_key, json.encode(journal), is_heard: false)
+  save_from_another_tab(tab, journal, is_heard: false)
   tab.click("Go to the storehouse")
   if has_question { tab.click("I’m ready") }
-  expect json.try_decode<Journal>(tab.stored(:local, storage_key) else "") == journal
+  expect saved_journal(tab) == journal
   expect tab.is_visible("10 offerings left") and question(tab).contains(warning)
 }
 
@@ -169,6 +168,6 @@ test "the keeper doesn't go on urging the player after another tab has started a
   expect speech(tab).contains(if is_by_hint { "no secrets left" } else { "storehouse is waiting" })
 
   // A tab that was asleep hears only where the other one ended up.
-  tab.store(:local, storage_key, json.encode(Journal(namoni)))
+  save_from_another_tab(tab, Journal(namoni))
   expect tab.is_visible("10 offerings left") and speech(tab).starts_with("Bring me grain")
 }
