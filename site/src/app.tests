@@ -1,7 +1,7 @@
 import test_tabs { BrowserTab, css, open_tab, wait }
 import ./helpers {
-  enter_storehouse, knots_in, land_on, offer, open_save, read_as, rukahi, save_from_another_tab,
-  saved_journal, speech, tie, vamoni,
+  can_you_see_it, enter_storehouse, knots_in, land_on, offer, open_save, read_as, rukahi, sail,
+  save_from_another_tab, saved_journal, speech, tie, vamoni,
 }
 import ./journal { Journal, storage_key }
 
@@ -99,7 +99,7 @@ test "hints lead to a single way of counting, and cost nothing until they're off
     tab.click("Hint")
   }
 
-  expect tab.is_visible("Only one way of counting fits these cords. Can you see it?")
+  expect tab.is_visible(can_you_see_it)
 }
 
 test "a newcomer's island and cords outlast a reload" {
@@ -124,7 +124,7 @@ fn make_move(tab: BrowserTab, move: Move) {
     :go_to_storehouse => enter_storehouse(tab)
     :sail_on => {
       tab.click("New island")
-      tab.click(css(".levels button", showing: "Tangled"))
+      sail(tab, "Tangled")
     }
   }
 }

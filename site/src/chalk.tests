@@ -1,7 +1,7 @@
 import test_tabs { BrowserTab, css }
 import ./helpers {
   choose, enter_storehouse, give, knots_in, land_on, numbers_in, offer, read_as, theorize_on_namoni,
-  theorize_on_rukahi, theorize_on_vamoni, tie, vamoni,
+  theorize_on_rukahi, theorize_on_vamoni, tie, vamoni, your_cords,
 }
 
 with test_tabs
@@ -62,7 +62,7 @@ test "on the old record and on the wall, each guess is beside its own knot" {
   expect chalked(tab, ".old-record > :nth-child(2)") == "bow=2 bow=2 tassel=doz"
   expect chalked(tab, ".old-record > :nth-child(3)")
     == "ring=18 ring=18 seed=6 seed=6 seed=6 bow=2 bow=2 bow=2"
-  expect chalked(tab, "[aria-label='Your cords']") == "diamond= ring=18 seed=6 bow=2 bow=2"
+  expect chalked(tab, your_cords) == "diamond= ring=18 seed=6 bow=2 bow=2"
 }
 
 test "after a win or a loss, each knot's true worth takes the place of the guess" {
@@ -78,11 +78,11 @@ test "after a win or a loss, each knot's true worth takes the place of the guess
 
   expect chalked(tab, ".old-record > :nth-child(1)") == "ring=20 ring=20 bow=1 bow=1"
   expect chalked(tab, ".old-record > :nth-child(4)") == "diamond=100 ring=20 seed=5 barrel=−1"
-  expect chalked(tab, "[aria-label='Your cords']") == "diamond=100 ring=20 seed=5 bow=1 bow=1"
+  expect chalked(tab, your_cords) == "diamond=100 ring=20 seed=5 bow=1 bow=1"
 }
 
 fn on_peg(tab: BrowserTab, peg: Int) -> Text {
-  chalked(tab, "[aria-label='Your cords'] .pegs > :nth-child({peg})")
+  chalked(tab, "{your_cords} .pegs > :nth-child({peg})")
 }
 
 test "on the wall a knot with a meaning is chalked with its worth, and any other with its guess" {

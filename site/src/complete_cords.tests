@@ -1,19 +1,16 @@
 // The page only calls the cords complete if they settle how she ties every number.
 import test_tabs { BrowserTab, css }
 import ./helpers {
-  enter_storehouse, is_lit, karuwa, land_on, lose, namoni, nirimo, numbers_in, offer, question,
-  rukahi, soteni, speech, teniso, wall_says,
+  can_you_see_it, enter_storehouse, is_lit, karuwa, land_on, lose, namoni, nirimo, not_all_shown,
+  numbers_in, offer, question, rukahi, soteni, speech, teniso, wall_says, warning,
 }
 import ./island { Island }
 
 with test_tabs
 
-const warning = "The test may use something that your cords don’t show."
-
 // Returns the pile that Hint suggests.
 fn expect_incomplete(tab: BrowserTab) -> Text {
-  expect wall_says(tab)
-    == "Only one way of counting fits these cords, but they don’t show all of it."
+  expect wall_says(tab) == not_all_shown
   expect not is_lit(tab) and question(tab).contains(warning)
   tab.click("Hint")
   pile = tab.value("Grains in the pile")
@@ -22,7 +19,7 @@ fn expect_incomplete(tab: BrowserTab) -> Text {
 }
 
 fn expect_complete(tab: BrowserTab) {
-  expect wall_says(tab) == "Only one way of counting fits these cords. Can you see it?"
+  expect wall_says(tab) == can_you_see_it
   expect is_lit(tab) and not question(tab).contains(warning)
   tab.click("Hint")
   expect speech(tab) == "I have no secrets left. It is all there on the wall."

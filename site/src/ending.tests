@@ -1,7 +1,7 @@
 import test_tabs { BrowserTab, css }
 import ./helpers {
   choose, enter_storehouse, knots_in, land_on, lose, nirimo, offer, read_as, rukahi, speech, teniso,
-  theorize_on_namoni, theorize_on_vamoni, tie, vamoni,
+  theorize_on_namoni, theorize_on_vamoni, tie, vamoni, your_cords,
 }
 import ./island { Island }
 
@@ -21,7 +21,7 @@ test "the right answer mends the record, and every knot gets its true worth" {
   expect tab.texts(css(".old-record b")) == ["42", "24", "58", "124"]
   expect tab.count(css(".mark", text: "✓ right")) == 4
   expect tab.texts(css(".old-record > :nth-child(2) text")) == ["1", "1", "×12"]
-  expect tab.texts(css("[aria-label='Your cords'] text")) == ["20", "−1"]
+  expect tab.texts(css("{your_cords} text")) == ["20", "−1"]
   expect tab.texts(css(".secrets li")) == [
     "The bow is worth 1.",
     "The seed is worth 5.",
@@ -167,7 +167,7 @@ test "after a loss a question mark is a miss, the marks go, and the chalk tells 
   expect knots_in(tab, ".hers") == "tassel diamond" and knots_in(tab, ".yours") == "bow bow bow bow"
   expect tab.texts(css(".secrets text")) == ["5", "−1"]
   expect tab.count(css(".fit")) == 0 and tab.count(css(".pegs button")) == 0
-  expect tab.texts(css("[aria-label='Your cords'] text")).join(" ") == "25 5 5 5 5 1 1 1 5 −1 125"
+  expect tab.texts(css("{your_cords} text")).join(" ") == "25 5 5 5 5 1 1 1 5 −1 125"
 }
 
 test "with the theory rubbed out, the ending says nothing of it" {

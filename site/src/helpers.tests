@@ -155,6 +155,18 @@ pub fn theorize_on_rukahi() -> BrowserTab {
   tab
 }
 
+// The selector for the wall. The storehouse and the ending have the class "wall" too.
+pub const your_cords = "[aria-label='Your cords']"
+
+pub fn piles_on_wall(tab: BrowserTab) -> List<Text> { tab.texts(css("{your_cords} .tag")) }
+
+// What the wall says once one way of counting is left, and what the question warns of.
+pub const not_all_shown =
+  "Only one way of counting fits these cords, but they don’t show all of it."
+
+pub const can_you_see_it = "Only one way of counting fits these cords. Can you see it?"
+pub const warning = "The test may use something that your cords don’t show."
+
 pub fn wall_says(tab: BrowserTab) -> Text { tab.texts(css(".doubt p")).join(" ") }
 
 pub fn is_lit(tab: BrowserTab) -> Bool {
@@ -191,3 +203,6 @@ pub fn lose(tab: BrowserTab) {
 pub fn tie(tab: BrowserTab, knots: Str) {
   for knot in knots.words() { tab.click("Tie the {knot}") }
 }
+
+// Picks a level in the dialog that "New island" or "Sail on" has opened.
+pub fn sail(tab: BrowserTab, level: Str) { tab.click(css(".levels button", showing: level)) }

@@ -1,5 +1,5 @@
 import test_tabs { BrowserTab, css, wait }
-import ./helpers { enter_storehouse, knots_listed, land_on, read_as, rukahi, tie, vamoni }
+import ./helpers { enter_storehouse, knots_listed, land_on, lose, rukahi, vamoni }
 
 fn channels(color: Str) -> List<Int> {
   [1, 3, 5].map(at => color[at..at + 2].parse_digits(16) else panic("a dye is written in hex"))
@@ -37,12 +37,7 @@ test "the notebook and the explanation show each knot beside its own name" with 
   tab = basket_with(each(Knot.tassel, Knot.bead))
   names = tab.texts(css(".notebook label small"))
   expect names.size >= 5 and knots_listed(tab, ".notebook") == names
-  read_as(tab, 1, 2, 3)
-  for _ in 0..2 {
-    tie(tab, "bow")
-    tab.click("Show the keeper")
-  }
-
+  lose(tab)
   expect knots_listed(tab, ".secrets") == tab.texts(css(".secrets li b"))
   expect knots_listed(tab, ".secrets").sorted() == names.sorted()
 }

@@ -1,7 +1,7 @@
 import test_tabs { BrowserTab, css, open_tab }
 import ./helpers {
   choose, enter_storehouse, give, is_lit, knots_in, land_on, namoni, offer, question,
-  save_from_another_tab, theorize_on_namoni, theorize_on_rukahi, theorize_on_vamoni,
+  save_from_another_tab, theorize_on_namoni, theorize_on_rukahi, theorize_on_vamoni, your_cords,
 }
 import ./journal { Journal }
 
@@ -120,9 +120,9 @@ test "her cord doesn't stay on show after another tab has started the island afr
 test "in the storehouse the theory is still tried against the wall, but not the old record" {
   tab = theorize_on_vamoni()
   expect tally(tab) == "Your theory fits 8 of 8 cords."
-  wall = tab.texts(css("[aria-label='Your cords'] .pegs"))
+  wall = tab.texts(css("{your_cords} .pegs"))
   enter_storehouse(tab)
-  expect tab.texts(css("[aria-label='Your cords'] .pegs")) == wall
+  expect tab.texts(css("{your_cords} .pegs")) == wall
   expect tab.count(css(".storehouse .fit")) == 0 and tab.count(css(".storehouse .marked")) == 0
   choose(tab, [("Dozens", "none")])
   expect tally(tab) == "Your theory fits 6 of 8 cords."

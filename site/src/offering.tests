@@ -1,7 +1,8 @@
 import test_tabs { BrowserTab, css, open_blank_tab, open_tab, wait }
 import ./helpers {
-  choose, give, is_lit, knots_in, land_on, namoni, nirimo, offer, open_save, question, read_as,
-  rukahi, save_from_another_tab, saved_journal, speech, tie, vamoni, wall_says,
+  can_you_see_it, choose, give, is_lit, knots_in, land_on, namoni, nirimo, offer, open_save,
+  piles_on_wall, question, read_as, rukahi, sail, save_from_another_tab, saved_journal, speech, tie,
+  vamoni, wall_says, warning,
 }
 import ./journal { Journal, storage_key }
 
@@ -11,8 +12,6 @@ fn take_back_buttons(tab: BrowserTab) -> List<Text> {
   tab.texts(css("button")).filter(label => label.starts_with("Take back"))
 }
 
-fn on_the_wall(tab: BrowserTab) -> List<Text> { tab.texts(css("[aria-label='Your cords'] .tag")) }
-
 test "the last pile can be taken back, once" {
   tab = land_on(namoni)
   expect take_back_buttons(tab) == []
@@ -20,7 +19,7 @@ test "the last pile can be taken back, once" {
   expect take_back_buttons(tab) == ["Take back 4"]
   expect wall_says(tab).ends_with("You haven’t seen 1 of her knots.")
   tab.click("Take back 4")
-  expect on_the_wall(tab) == ["48"] and tab.is_visible("9 offerings left")
+  expect piles_on_wall(tab) == ["48"] and tab.is_visible("9 offerings left")
   expect speech(tab) == "Take your 4 back, then. I will untie no other."
   expect wall_says(tab).ends_with("You haven’t seen 2 of her knots.")
   expect take_back_buttons(tab) == [] and knots_in(tab, ".in-hand") == ""
@@ -29,7 +28,7 @@ test "the last pile can be taken back, once" {
   expect take_back_buttons(tab) == []
   tab.reload()
   for other in [tab, open_tab("/")] {
-    expect on_the_wall(other) == ["48", "125"] and take_back_buttons(other) == []
+    expect piles_on_wall(other) == ["48", "125"] and take_back_buttons(other) == []
   }
 }
 
@@ -66,9 +65,9 @@ test "the tenth pile can be taken back however the wall is hung, and isn't count
   expect is_lit(tab)
   tab.click("Take back 30")
   expect tab.is_visible("1 offering left") and not is_lit(tab)
-  expect question(tab).contains("The test may use something that your cords don’t show.")
+  expect question(tab).contains(warning)
   offer(tab, [3])
-  expect wall_says(tab).ends_with("Can you see it?")
+  expect wall_says(tab) == can_you_see_it
   tab.click("Go to the storehouse")
   read_as(tab, 42, 24, 58)
   tie(tab, "diamond ring seed barrel")
@@ -87,7 +86,7 @@ test "a cord that she's still tying leaves her hands for good" {
   expect tab.count(css(".in-hand [data-knot]")) == 2
   tab.click("Take back 149")
   always(() => knots_in(tab, ".in-hand") == "", () => wait(7s))
-  expect on_the_wall(tab) == ["9", "38"]
+  expect piles_on_wall(tab) == ["9", "38"]
   expect wall_says(tab).starts_with("6 of the islands’ 884 ways of counting fit these cords.")
 }
 
@@ -95,17 +94,17 @@ test "she keeps hold of a cord that isn't the one taken back" {
   tab = land_on(vamoni)
   offer(tab, [19, 6, 19])
   tab.click("Take back 6")
-  expect on_the_wall(tab) == ["19"] and knots_in(tab, ".in-hand") == "ring barrel"
+  expect piles_on_wall(tab) == ["19"] and knots_in(tab, ".in-hand") == "ring barrel"
 }
 
 test "a bare wall is unfinished work once a pile has been taken back, and the next visit has its own" {
   tab = land_on(nirimo)
   offer(tab, [7])
   tab.click("Take back 7")
-  expect on_the_wall(tab) == [] and tab.is_visible("10 offerings left")
+  expect piles_on_wall(tab) == [] and tab.is_visible("10 offerings left")
   tab.click("New island")
   expect tab.has_text(css("dialog"), "You’ll lose your unfinished game on Nirimo.")
-  tab.click(css(".levels button", showing: "Gentle"))
+  sail(tab, "Gentle")
   tab.visit("/?island=gentle-6")
   offer(tab, [7])
   expect tab.has_text(css("hgroup"), "Nirimo") and take_back_buttons(tab) == ["Take back 7"]
@@ -143,7 +142,7 @@ test "a tab that's behind takes nothing back, and shows the game that's there no
   journal = move_on(tab, move, false)
   tab.click("Take back 30")
   expect saved_journal(tab) == journal and not speech(tab).contains("Take your")
-  expect on_the_wall(tab) == cords and take_back_buttons(tab) == buttons
+  expect piles_on_wall(tab) == cords and take_back_buttons(tab) == buttons
 }
 
 test "a double click doesn't take back the pile that its first click brought to light" {
@@ -151,9 +150,9 @@ test "a double click doesn't take back the pile that its first click brought to 
   offer(tab, [5, 30])
   _ = move_on(tab, :offers_another, false)
   tab.double_click("Take back 30")
-  expect on_the_wall(tab) == ["5", "30", "96"]
+  expect piles_on_wall(tab) == ["5", "30", "96"]
   tab.double_click("Take back 96")
-  expect on_the_wall(tab) == ["5", "30"]
+  expect piles_on_wall(tab) == ["5", "30"]
 }
 
 test "a cord that another tab takes back leaves her hands in this one too" {
@@ -172,7 +171,7 @@ test "a question about complete cords doesn't lead to the test once one has been
   tab.click("Go to the storehouse")
   open_tab("/").click("Take back 125")
   tab.click("I’m ready")
-  expect tab.is_visible("8 offerings left") and question(tab).contains("The test may use something")
+  expect tab.is_visible("8 offerings left") and question(tab).contains(warning)
 }
 
 test "she doesn't go on refusing to untie another after another tab has started afresh" {
@@ -190,7 +189,7 @@ test "a keyboard player's focus goes to the pile when the button goes" {
   tab.press("tab")
   expect tab.is_focused("Take back 30")
   tab.press(each("enter", "space"))
-  expect tab.is_focused("Grains in the pile") and on_the_wall(tab) == ["5"]
+  expect tab.is_focused("Grains in the pile") and piles_on_wall(tab) == ["5"]
 }
 
 test "an Enter that's still held down doesn't offer the pile again" {
@@ -200,9 +199,9 @@ test "an Enter that's still held down doesn't offer the pile again" {
   tab.key_down("enter")
   tab.key_repeat("enter")
   tab.key_up("enter")
-  expect on_the_wall(tab) == ["5"]
+  expect piles_on_wall(tab) == ["5"]
   tab.press("enter")
-  expect on_the_wall(tab) == ["5", "30"]
+  expect piles_on_wall(tab) == ["5", "30"]
 }
 
 test "the focus isn't lost when another tab has moved on" {
@@ -236,7 +235,7 @@ test "a finger's tap doesn't focus the field, which would bring up a phone's key
   tab.visit("/")
   tab.tap("Offer the pile")
   tab.tap("Take back 7")
-  expect on_the_wall(tab) == [] and not tab.is_focused("Grains in the pile")
+  expect piles_on_wall(tab) == [] and not tab.is_focused("Grains in the pile")
 }
 
 // The page wrote this before a pile could be taken back.
@@ -250,7 +249,7 @@ test "an older save hasn't used it, and one from the storehouse keeps its test" 
 
   tab.store(:local, storage_key, old_save.replace("false", "true"))
   tab.reload()
-  expect on_the_wall(tab) == ["1", "19", "24"] and take_back_buttons(tab) == []
+  expect piles_on_wall(tab) == ["1", "19", "24"] and take_back_buttons(tab) == []
   read_as(tab, 29, 48, 69)
   tie(tab, "diamond ring ring seed bow")
   tab.click("Show the keeper")

@@ -1,7 +1,7 @@
 // A test that has been seen never changes, even if the page that showed it would set another today.
 import json
 import test_tabs { BrowserTab, css }
-import ./helpers { is_lit, land_on, open_save, read_as, teniso, tie, wall_says }
+import ./helpers { is_lit, land_on, not_all_shown, open_save, read_as, teniso, tie, wall_says }
 import ./journal { Journal, storage_key }
 
 with test_tabs
@@ -49,7 +49,7 @@ test "going to the storehouse again, from a tab that's behind, doesn't set anoth
 
 test "a game that hadn't reached the storehouse goes by today's meaning of complete" {
   tab = open_save(older_save("", false))
-  expect wall_says(tab).ends_with("but they don’t show all of it.") and not is_lit(tab)
+  expect wall_says(tab) == not_all_shown and not is_lit(tab)
 }
 
 test "an older save with nothing in it isn't unfinished work" {

@@ -1,6 +1,7 @@
 import test_tabs { BoundingBox, BrowserTab, css, wait }
 import ./helpers {
   choose, enter_storehouse, give, land_on, lose, nirimo, offer, theorize_on_rukahi, tie, vamoni,
+  your_cords,
 }
 
 with test_tabs
@@ -24,7 +25,6 @@ fn expect_apart(tab: BrowserTab, frame: Str, selector: Str) {
   }
 }
 
-const wall = "[aria-label='Your cords']"
 const on_cords = ".cord > g > text, .cord [data-knot]"
 
 test "a four-character guess touches neither the next cord nor the total's handles" {
@@ -37,7 +37,7 @@ test "a four-character guess touches neither the next cord nor the total's handl
   for guess in ["1000", "five", "WWWW", "mmmm", "二十五个"] {
     for knot in ["ring", "seed", "bow"] { tab.type("Meaning of the {knot}", guess) }
     expect_apart(tab, ".old-record", "{on_cords}, .total button:not(.untie), .tag")
-    expect_apart(tab, wall, on_cords)
+    expect_apart(tab, your_cords, on_cords)
   }
 }
 
@@ -65,8 +65,8 @@ test "the widest chalk that a theory can give touches nothing" {
   choose(tab, [("First base", "20"), ("Places", "beads with bundles of 5")])
   choose(tab, [("At the top", "the {top} place")])
   give(tab, [(knot, "bundle")])
-  expect tab.count(css("{wall} text", text: "40000")) == 5
-  expect_apart(tab, wall, on_the_wall)
+  expect tab.count(css("{your_cords} text", text: "40000")) == 5
+  expect_apart(tab, your_cords, on_the_wall)
 }
 
 test "a theory fits a phone at every stage" {
@@ -76,7 +76,7 @@ test "a theory fits a phone at every stage" {
   offer(tab, [8, 150])
   give(tab, [("clover", "no meaning")])
   tab.type("Try a number", "71")
-  expect_apart(tab, wall, on_the_wall)
+  expect_apart(tab, your_cords, on_the_wall)
   for peg in [1, 8, 9] {
     expect not tab.overflows_horizontally(css("li:nth-child({peg}) .fit"))
   }

@@ -1,7 +1,7 @@
 import test_tabs { BrowserTab, css, open_tab }
 import ./helpers {
-  choose, give, land_on, namoni, nirimo, offer, open_save, rukahi, save_from_another_tab,
-  saved_journal, theorize_on_namoni, theory_of, vamoni,
+  choose, give, land_on, namoni, nirimo, offer, open_save, piles_on_wall, rukahi, sail,
+  save_from_another_tab, saved_journal, theorize_on_namoni, theory_of, vamoni,
 }
 import ./journal { Journal }
 
@@ -130,7 +130,7 @@ test "a theory is unfinished work until it's rubbed out, and the next island has
   if not is_kept { tab.click("Rub it out") }
   tab.click("New island")
   expect tab.has_text(css("dialog"), "You’ll lose your unfinished game on Nirimo.") == is_kept
-  tab.click(css(".levels button", showing: "Gentle"))
+  sail(tab, "Gentle")
   expect not tab.has_text(css("hgroup"), "Nirimo") and tab.is_visible("Start a theory")
 }
 
@@ -143,7 +143,7 @@ const old_save = `{"game":{"island":{"level":"fiendish","number":290},"asked":[1
 
 test "an older save opens with its piles, guesses and used try, and no theory" {
   tab = open_save(old_save)
-  expect tab.texts(css("[aria-label='Your cords'] .tag")) == ["1", "19", "24"]
+  expect piles_on_wall(tab) == ["1", "19", "24"]
   expect tab.value("Meaning of the seed") == "five" and tab.value("Jottings") == "Toes?"
   expect tab.has_text(css(".fault"), "Try once more.") and tab.is_visible("Start a theory")
 }

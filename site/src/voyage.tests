@@ -1,13 +1,11 @@
-import test_tabs { BrowserTab, css, open_tab, wait }
+import test_tabs { css, open_tab, wait }
 import ./helpers {
-  enter_storehouse, knots_in, land_on, offer, read_as, rukahi, save_from_another_tab, saved_journal,
-  tie, vamoni,
+  enter_storehouse, knots_in, land_on, lose, offer, read_as, rukahi, sail, save_from_another_tab,
+  saved_journal, tie, vamoni,
 }
 import ./journal { Journal }
 
 with test_tabs
-
-fn sail(tab: BrowserTab, level: Str) { tab.click(css(".levels button", showing: level)) }
 
 test "sailing on warns of an unfinished game, and leaves all of it behind" {
   tab = land_on(vamoni)
@@ -47,12 +45,7 @@ test "a second visit to a lost island starts afresh, and a win on it counts" {
   tab = land_on(vamoni)
   offer(tab, [19])
   enter_storehouse(tab)
-  read_as(tab, 1, 2, 3)
-  for _ in 0..2 {
-    tie(tab, "bow")
-    tab.click("Show the keeper")
-  }
-
+  lose(tab)
   expect tab.is_visible("The cords kept their secret")
   tab.visit("/?island=gentle-1")
   tab.visit("/?island=fiendish-290")

@@ -1,8 +1,8 @@
 import test_tabs { BrowserTab, css, open_tab }
 import ./grammar { Quantity }
 import ./helpers {
-  enter_storehouse, is_lit, land_on, namoni, nirimo, offer, question, read_as,
-  save_from_another_tab, saved_journal, speech, tie, vamoni, wall_says,
+  can_you_see_it, enter_storehouse, is_lit, land_on, namoni, nirimo, not_all_shown, offer, question,
+  read_as, save_from_another_tab, saved_journal, speech, tie, vamoni, wall_says, warning,
 }
 import ./island { Island }
 import ./journal { Journal, storage_key }
@@ -10,9 +10,6 @@ import ./journal { Journal, storage_key }
 with test_tabs
 
 const gives_up = "That starts the final test, and gives up your"
-const warning = "The test may use something that your cords don’t show."
-const not_all = "Only one way of counting fits these cords, but they don’t show all of it."
-const can_you_see_it = "Only one way of counting fits these cords. Can you see it?"
 
 // Checks the numbers on the old record by winning with them.
 fn expect_record(tab: BrowserTab, barley: Quantity, millet: Quantity, rice: Quantity) {
@@ -40,7 +37,7 @@ test "one way of counting isn't enough to send the player on, if their cords don
   expect tab.has_text(css(".doubt"), "Only one way of counting fits these cords")
   expect not is_lit(tab) and not tab.has_text(css(".doubt"), "Can you see it?")
   tab.click("Go to the storehouse")
-  expect tab.has_text(css("dialog"), "The test may use something that your cords don’t show.")
+  expect tab.has_text(css("dialog"), warning)
 }
 
 test "with nothing offered, only the question counts the unseen knots" {
@@ -60,7 +57,7 @@ test "with nothing offered, only the question counts the unseen knots" {
 test "a player who's been warned may go, and gets the same test, with no more warnings" {
   tab = land_on(namoni)
   offer(tab, [48])
-  expect wall_says(tab) == "{not_all} You haven’t seen 2 of her knots." and not is_lit(tab)
+  expect wall_says(tab) == "{not_all_shown} You haven’t seen 2 of her knots." and not is_lit(tab)
   expect question(tab)
     == "{gives_up} 9 unused offerings. {warning} You haven’t seen 2 of her knots."
   enter_storehouse(tab)
@@ -73,7 +70,7 @@ test "the warnings end when the last knot has been seen" {
   tab = land_on(namoni)
   offer(tab, [48, 4])
   for _ in 0..2 {
-    expect wall_says(tab) == "{not_all} You haven’t seen 1 of her knots." and not is_lit(tab)
+    expect wall_says(tab) == "{not_all_shown} You haven’t seen 1 of her knots." and not is_lit(tab)
     tab.reload()
   }
 
@@ -88,7 +85,7 @@ test "cords with every knot aren't complete while a place is unseen" {
   tab = land_on(nirimo)
   expect question(tab).ends_with("You haven’t seen 2 of her knots.")  // One of them is the bead.
   offer(tab, [24, 47])
-  expect wall_says(tab) == not_all and not is_lit(tab)
+  expect wall_says(tab) == not_all_shown and not is_lit(tab)
   expect question(tab) == "{gives_up} 8 unused offerings. {warning}"
   offer(tab, [96])
   expect wall_says(tab) == can_you_see_it and is_lit(tab)
