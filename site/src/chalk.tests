@@ -1,7 +1,8 @@
 import test_tabs { BrowserTab, css }
 import ./helpers {
-  choose, enter_storehouse, give, knots_in, land_on, numbers_in, offer, read_as, theorize_on_namoni,
-  theorize_on_rukahi, theorize_on_vamoni, tie, vamoni, your_cords,
+  Record, choose, enter_storehouse, give, hand_in, knots_in, land_on, numbers_in, offer, read_as,
+  theorize_on_namoni, theorize_on_rukahi, theorize_on_vamoni, tie, vamoni, vamoni_harvest_cords,
+  vamoni_later_record, vamoni_record, worth_on_vamoni, your_cords,
 }
 
 with test_tabs
@@ -17,10 +18,14 @@ fn chalked(tab: BrowserTab, selector: Str) -> Text {
   labels.join(" ")
 }
 
+// The same for a cord that should have each knot labeled so.
+fn labeled(knots: Str, label: fn(Str) -> Text) -> Text {
+  knots.words().list().map(knot => "{knot}={label(knot)}").join(" ")
+}
+
 // All that can be seen, or that a screen reader is told.
 fn all_that_shows(tab: BrowserTab) -> Text { "{tab.texts(css("body")).join(" ")} {tab.screen()}" }
 
-// Vamoni's old record is 42 + 24 + 58 = 124.
 test "nothing gives the answers away while there's a try left" {
   tab = land_on(vamoni)
   offer(tab, [19])
@@ -28,15 +33,17 @@ test "nothing gives the answers away while there's a try left" {
   enter_storehouse(tab)
   for _ in 0..2 {
     expect tab.count(css(".cord text")) == 0 and tab.count(css(".secrets")) == 0
-    expect not numbers_in(all_that_shows(tab)).any(number => number is 42 | 24 | 58 | 124)
+    expect not numbers_in(all_that_shows(tab)).any(number => vamoni_record.numbers().has(number))
     expect tab.count(css("input[placeholder='?']")) == 9  // There are three harvests and six knots.
     read_as(tab, 1, 2, 3)
     tie(tab, "bow")
     tab.click("Show the keeper")
   }
 
-  expect tab.count(css(".cord text")) == 21 and tab.count(css(".secrets")) == 1
-  expect [42, 24, 58, 124].all(number => numbers_in(all_that_shows(tab)).has(number))
+  cords = ["ring barrel", vamoni_record.total_cord] + vamoni_harvest_cords
+  expect tab.count(css(".cord text")) == cords.sum(cord => cord.words().list().size)
+  expect tab.count(css(".secrets")) == 1
+  expect vamoni_record.numbers().all(number => numbers_in(all_that_shows(tab)).has(number))
 }
 
 test "a harvest's cord isn't read out if it's copied as the total, even with a knot added" {
@@ -54,14 +61,13 @@ test "on the old record and on the wall, each guess is beside its own knot" {
   tab = land_on(vamoni)
   offer(tab, [127])
   enter_storehouse(tab)
-  for (knot, guess) in [("ring", "18"), ("seed", "6"), ("tassel", "doz"), ("bow", "2")] {
-    tab.type("Meaning of the {knot}", guess)
+  guesses = Map.of([("ring", "18"), ("seed", "6"), ("tassel", "doz"), ("bow", "2")], it => it)
+  for knot, guess in guesses { tab.type("Meaning of the {knot}", guess) }
+  for i, cord in vamoni_harvest_cords {
+    expect chalked(tab, ".old-record > :nth-child({i + 1})")
+      == labeled(cord, knot => guesses.get(knot) else "")
   }
 
-  expect chalked(tab, ".old-record > :nth-child(1)") == "ring=18 ring=18 bow=2 bow=2"
-  expect chalked(tab, ".old-record > :nth-child(2)") == "bow=2 bow=2 tassel=doz"
-  expect chalked(tab, ".old-record > :nth-child(3)")
-    == "ring=18 ring=18 seed=6 seed=6 seed=6 bow=2 bow=2 bow=2"
   expect chalked(tab, your_cords) == "diamond= ring=18 seed=6 bow=2 bow=2"
 }
 
@@ -70,14 +76,14 @@ test "after a win or a loss, each knot's true worth takes the place of the guess
   offer(tab, [127])
   tab.type("Meaning of the ring", "18")
   enter_storehouse(tab)
-  read_as(tab, 42, 24, 58)
-  for knots in ["diamond ring seed", each("bow", "barrel")] {
-    tie(tab, knots)
-    tab.click("Show the keeper")
+  for total_cord in ["diamond ring seed", each("diamond ring seed bow", vamoni_record.total_cord)] {
+    hand_in(tab, Record { ..vamoni_record, total_cord })
   }
 
-  expect chalked(tab, ".old-record > :nth-child(1)") == "ring=20 ring=20 bow=1 bow=1"
-  expect chalked(tab, ".old-record > :nth-child(4)") == "diamond=100 ring=20 seed=5 barrel=−1"
+  for i, cord in vamoni_harvest_cords + [vamoni_record.total_cord] {
+    expect chalked(tab, ".old-record > :nth-child({i + 1})") == labeled(cord, worth_on_vamoni)
+  }
+
   expect chalked(tab, your_cords) == "diamond=100 ring=20 seed=5 bow=1 bow=1"
 }
 
@@ -116,7 +122,6 @@ test "a theory without beads takes no notice of hers" {
   expect on_peg(tab, 8) == "clover=12 bow=1 bow=1 seed=60 bead= bow=1 bead= bow=1 bow=1"
 }
 
-// With 24 on the wall, the old record is 60 + 57 + 32 = 149.
 test "even a theory that's right does nothing for the old record, the total or the basket" {
   tab = theorize_on_vamoni()
   enter_storehouse(tab)
@@ -126,7 +131,8 @@ test "even a theory that's right does nothing for the old record, the total or t
   expect chalked(tab, ".old-record > :nth-child(3)") == "ring=big seed= seed= bow= bow="
   expect tab.texts(css(".storehouse text")) == ["big", "big", "big"]
   expect tab.texts(css(".basket small")) == ["seed", "barrel", "big", "bow", "diamond", "tassel"]
-  expect not numbers_in(all_that_shows(tab)).any(number => number is 60 | 57 | 32 | 149)
+  expect not numbers_in(all_that_shows(tab))
+    .any(number => vamoni_later_record.numbers().has(number))
 
   with_theory = tab.texts(css(".storehouse"))
   tab.click("Rub it out")

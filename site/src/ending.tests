@@ -1,7 +1,8 @@
 import test_tabs { BrowserTab, css }
 import ./helpers {
-  choose, enter_storehouse, knots_in, land_on, lose, nirimo, offer, read_as, rukahi, speech, teniso,
-  theorize_on_namoni, theorize_on_vamoni, tie, vamoni, your_cords,
+  Record, choose, enter_storehouse, hand_in, knots_in, land_on, lose, nirimo, offer, read_as,
+  rukahi, speech, teniso, theorize_on_namoni, theorize_on_vamoni, tie, vamoni, vamoni_harvest_cords,
+  vamoni_later_record, vamoni_record, win, worth_on_vamoni, your_cords,
 }
 import ./island { Island }
 
@@ -12,15 +13,12 @@ test "the right answer mends the record, and every knot gets its true worth" {
   offer(tab, [19])
   tab.type("Meaning of the ring", "18")
   enter_storehouse(tab)
-  read_as(tab, 42, 24, 58)
-  tie(tab, "diamond ring seed barrel")
-  tab.click("Show the keeper")
+  win(tab, vamoni_record)
 
-  expect tab.is_visible("The record is whole again")
   expect tab.is_visible("You used 1 offering and 1 try.")
-  expect tab.texts(css(".old-record b")) == ["42", "24", "58", "124"]
   expect tab.count(css(".mark", text: "✓ right")) == 4
-  expect tab.texts(css(".old-record > :nth-child(2) text")) == ["1", "1", "×12"]
+  expect tab.texts(css(".old-record > :nth-child(2) text"))
+    == vamoni_harvest_cords[1].words().list().map(knot => worth_on_vamoni(knot))
   expect tab.texts(css("{your_cords} text")) == ["20", "−1"]
   expect tab.texts(css(".secrets li")) == [
     "The bow is worth 1.",
@@ -85,22 +83,22 @@ test "two wrong answers end the game, and a reload doesn't give a try back" {
 }
 
 test "the marks are for the last try, and any one that's missed loses the game" {
-  (barley, millet, rice, last_knots, marks) = each(
-    (41, 24, 58, "seed barrel", "not 41, ✓ right, ✓ right, ✓ right"),
-    (42, 4, 58, "seed barrel", "✓ right, not 4, ✓ right, ✓ right"),
-    (42, 24, 85, "seed barrel", "✓ right, ✓ right, not 85, ✓ right"),
-    (42, 24, 58, "seed", "✓ right, ✓ right, ✓ right, not 125"),
-    (42, 24, 58, "barrel seed", "✓ right, ✓ right, ✓ right, mistied"),
-    (42, 24, 58, "seed barrel", "✓ right, ✓ right, ✓ right, ✓ right"),
+  right = vamoni_record
+  (last_try, marks) = each(
+    (Record { ..right, barley: 41 }, "not 41, ✓ right, ✓ right, ✓ right"),
+    (Record { ..right, millet: 4 }, "✓ right, not 4, ✓ right, ✓ right"),
+    (Record { ..right, rice: 85 }, "✓ right, ✓ right, not 85, ✓ right"),
+    (Record { ..right, total_cord: "diamond ring seed" }, "✓ right, ✓ right, ✓ right, not 125"),
+    (
+      Record { ..right, total_cord: "diamond ring barrel seed" },
+      "✓ right, ✓ right, ✓ right, mistied",
+    ),
+    (right, "✓ right, ✓ right, ✓ right, ✓ right"),
   )
   tab = land_on(vamoni)
   enter_storehouse(tab)
-  read_as(tab, 1, 2, 3)
-  tie(tab, "diamond ring")
-  tab.click("Show the keeper")
-  read_as(tab, barley, millet, rice)
-  tie(tab, last_knots)
-  tab.click("Show the keeper")
+  hand_in(tab, Record { barley: 1, millet: 2, rice: 3, total_cord: "diamond ring" })
+  hand_in(tab, last_try)
 
   has_won = tab.count(css(".mark", text: "✓ right")) == 4
   expect tab.texts(css(".mark")).join(", ") == marks
@@ -143,10 +141,7 @@ test "after a win the theory is tried on every number, as it stood at the last" 
   enter_storehouse(tab)
   is_mended = each(false, true)
   if is_mended { choose(tab, [("Subtraction", "up to 1")]) }
-  read_as(tab, 60, 57, 32)
-  tie(tab, "diamond ring ring seed seed barrel")
-  tab.click("Show the keeper")
-  expect tab.is_visible("The record is whole again")
+  win(tab, vamoni_later_record)
   if is_mended {
     expect reckoning(tab) == ["Your theory ties all 150 numbers as she does."]
     expect tab.count(css(".secrets .cord")) == 0

@@ -2,7 +2,7 @@ import json
 import test_tabs { BrowserTab, css, open_blank_tab, wait }
 import ./catalog { Level }
 import ./choices { Choice }
-import ./grammar { Sign }
+import ./grammar { Quantity, Sign }
 import ./island { Island }
 import ./journal { Journal, storage_key }
 import ./language { Knot }
@@ -11,6 +11,16 @@ import ./theory { Theory }
 // Here a bow is 1, a seed 5, a ring 20 and a diamond 100, with the largest at the top. A barrel
 // takes one away, and a tassel counts whole dozens.
 pub const vamoni = Island { level: :fiendish, number: 290 }
+
+pub table worth_on_vamoni(knot: Str) -> Text {
+  "bow"     => "1"
+  "seed"    => "5"
+  "ring"    => "20"
+  "diamond" => "100"
+  "barrel"  => "−1"
+  "tassel"  => "×12"
+  else      => ""
+}
 
 // Here beads part the places 1, 10 and 60, with the smallest at the top. A bow is one and a seed
 // five. Up to two rings take one away each, and a clover sets the first dozen aside.
@@ -31,6 +41,42 @@ pub const karuwa = Island { level: :tangled, number: 87 }
 
 // Here the bases are 20 and 20, so it takes a large pile to show what the second place holds.
 pub const soteni = Island { level: :fiendish, number: 11 }
+
+// An old record, worked out by hand, or a player's answer to one.
+pub data Record { barley: Quantity, millet: Quantity, rice: Quantity, total_cord: Text }
+
+pub fn Record.harvests(self) -> List<Quantity> { [@barley, @millet, @rice] }
+
+pub fn Record.numbers(self) -> List<Int> { [@barley, @millet, @rice, @barley + @millet + @rice] }
+
+// These hold as long as none of their numbers has been offered.
+pub const namoni_record = Record {
+  barley: 67,
+  millet: 10,
+  rice: 52,
+  total_cord: "barrel tassel diamond",
+}
+
+pub const vamoni_record = Record {
+  barley: 42,
+  millet: 24,
+  rice: 58,
+  total_cord: "diamond ring seed barrel",
+}
+
+pub const vamoni_harvest_cords: List<Text> = [
+  "ring ring bow bow",
+  "bow bow tassel",
+  "ring ring seed seed seed bow bow bow",
+]
+
+// This is Vamoni's once the piles of `theorize_on_vamoni` have been offered.
+pub const vamoni_later_record = Record {
+  barley: 60,
+  millet: 57,
+  rice: 32,
+  total_cord: "diamond ring ring seed seed barrel",
+}
 
 // An island for each grammar in the catalog.
 pub fn one_island_of_each_kind() -> List<Island> {
@@ -190,6 +236,25 @@ pub fn read_as(tab: BrowserTab, barley: Int, millet: Int, rice: Int) {
   tab.type("Barley", "{barley}")
   tab.type("Millet", "{millet}")
   tab.type("Rice", "{rice}")
+}
+
+pub fn read_harvests(tab: BrowserTab, record: Record) {
+  read_as(tab, record.barley, record.millet, record.rice)
+}
+
+// This takes the place of any answer that's there.
+pub fn hand_in(tab: BrowserTab, answer: Record) {
+  read_harvests(tab, answer)
+  if tab.is_visible("Untie all") { tab.click("Untie all") }
+  tie(tab, answer.total_cord)
+  tab.click("Show the keeper")
+}
+
+pub fn win(tab: BrowserTab, record: Record) {
+  hand_in(tab, record)
+  expect tab.attribute(css("main"), "data-stage") == "won"
+  expect tab.is_visible("The record is whole again")
+  expect tab.texts(css(".old-record b")) == record.numbers().map(number => "{number}")
 }
 
 pub fn lose(tab: BrowserTab) {

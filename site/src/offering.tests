@@ -2,7 +2,7 @@ import test_tabs { BrowserTab, css, open_blank_tab, open_tab, wait }
 import ./helpers {
   can_you_see_it, choose, give, is_lit, knots_in, land_on, namoni, nirimo, offer, open_save,
   piles_on_wall, question, read_as, rukahi, sail, save_from_another_tab, saved_journal, speech, tie,
-  vamoni, wall_says, warning,
+  vamoni, vamoni_record, wall_says, warning, win,
 }
 import ./journal { Journal, storage_key }
 
@@ -69,10 +69,7 @@ test "the tenth pile can be taken back however the wall is hung, and isn't count
   offer(tab, [3])
   expect wall_says(tab) == can_you_see_it
   tab.click("Go to the storehouse")
-  read_as(tab, 42, 24, 58)
-  tie(tab, "diamond ring seed barrel")
-  tab.click("Show the keeper")
-  expect tab.attribute(css("main"), "data-stage") == "won"
+  win(tab, vamoni_record)
   expect tab.is_visible("You used 10 offerings and 1 try.")
 }
 

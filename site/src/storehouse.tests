@@ -1,11 +1,11 @@
 import test_tabs { BrowserTab, css, open_tab, wait }
 import ./helpers {
-  enter_storehouse, knots_in, knots_listed, land_on, namoni, offer, press_on, read_as, tie, vamoni,
+  Record, enter_storehouse, knots_in, knots_listed, land_on, namoni, namoni_record, offer, press_on,
+  read_as, read_harvests, tie, vamoni, vamoni_harvest_cords, vamoni_record, your_cords,
 }
 
 with test_tabs
 
-// With nothing offered, Vamoni's old record is 42 + 24 + 58 = 124.
 fn in_storehouse() -> BrowserTab {
   tab = land_on(vamoni)
   enter_storehouse(tab)
@@ -16,16 +16,19 @@ fn total(tab: BrowserTab) -> Text { knots_listed(tab, ".total").join(" ") }
 
 test "the old record has a cord for each harvest" {
   tab = in_storehouse()
-  expect knots_in(tab, ".old-record > :nth-child(1)") == "ring ring bow bow"
-  expect knots_in(tab, ".old-record > :nth-child(2)") == "bow bow tassel"
-  expect knots_in(tab, ".old-record > :nth-child(3)") == "ring ring seed seed seed bow bow bow"
+  for i, cord in vamoni_harvest_cords {
+    expect knots_in(tab, ".old-record > :nth-child({i + 1})") == cord
+  }
 }
 
 test "a harvest that was offered is left out of the record" {
   tab = land_on(vamoni)
-  offer(tab, [24])
+  offer(tab, [vamoni_record.millet])
   enter_storehouse(tab)
-  expect tab.count(css("svg[aria-label='2 bows, 1 tassel']")) == 1
+  expect knots_in(tab, your_cords) == vamoni_harvest_cords[1]
+  for place in 1..=3 {
+    expect knots_in(tab, ".old-record > :nth-child({place})") != vamoni_harvest_cords[1]
+  }
 }
 
 test "the player is asked before giving up offerings, but not if there are none left" {
@@ -62,12 +65,11 @@ test "a knot can be dragged along the cord" {
   expect total(tab) == "seed ring bow"
 }
 
-// With nothing offered, Namoni's old record is 67 + 10 + 52, which is barrel, tassel, diamond.
 test "no try is spent while a knot is being moved, and the page says why" {
   tab = land_on(namoni)
   tab.resize(1280, 1000)
   enter_storehouse(tab)
-  read_as(tab, 67, 10, 52)
+  read_harvests(tab, namoni_record)
   tie(tab, "tassel barrel diamond")
   if each(true, false) { tab.press_in("Move barrel", "space") } else { tab.click("Move barrel") }
   tab.press("up")
@@ -91,7 +93,7 @@ test "the cord takes sixteen knots at most" {
 
 test "a half-done answer can't be handed in" {
   tab = in_storehouse()
-  read_as(tab, 42, 24, 58)
+  read_harvests(tab, vamoni_record)
   expect tab.is_disabled("Show the keeper")
   tie(tab, "bow")
   expect tab.is_enabled("Show the keeper")
@@ -100,10 +102,11 @@ test "a half-done answer can't be handed in" {
 }
 
 test "the keeper says which harvests were misread" {
+  right = vamoni_record
   (barley, millet, rice, expected) = each(
-    (42, 24, 58, "You read all three harvests rightly."),
-    (42, 4, 58, "You misread the millet."),
-    (58, 24, 42, "You misread the barley and the rice."),
+    (right.barley, right.millet, right.rice, "You read all three harvests rightly."),
+    (right.barley, 4, right.rice, "You misread the millet."),
+    (right.rice, right.millet, right.barley, "You misread the barley and the rice."),
     (1, 2, 3, "You misread all three harvests."),
   )
   tab = in_storehouse()
@@ -116,19 +119,21 @@ test "the keeper says which harvests were misread" {
 }
 
 test "the keeper says what's wrong with the total" {
+  right = vamoni_record.total_cord
+  upside_down = right.words().list().reversed().join(" ")
   (knots, expected) = each(
-    ("diamond ring seed barrel", "Your total is right."),
-    ("barrel seed ring diamond", "Your total has the right knots in the wrong order."),
+    (right, "Your total is right."),
+    (upside_down, "Your total has the right knots in the wrong order."),
     ("diamond ring bow bow bow bow", "Your total is not a cord that I would ever tie."),
   )
   tab = in_storehouse()
-  read_as(tab, 42, 24, 59)
+  read_harvests(tab, Record { ..vamoni_record, rice: vamoni_record.rice + 1 })
   tie(tab, knots)
   expect tab.is_visible("You have two tries.")
   tab.click("Show the keeper")
   expect tab.has_text(css(".fault"), expected)
   expect tab.is_visible("Change something before you show her again.")
-  tab.type("Rice", "58")
+  read_harvests(tab, vamoni_record)
   expect tab.is_visible("This is your last try.")
 }
 
@@ -141,7 +146,7 @@ test "every knot that she uses is laid out, under the player's guess if there is
 test "two tabs share the two tries" {
   first = in_storehouse()
   second = open_tab("/")
-  read_as(first, 42, 24, 58)
+  read_harvests(first, vamoni_record)
   for tab in [first, second] {
     tie(tab, "bow")
     tab.click("Show the keeper")

@@ -4,8 +4,8 @@ import test_tabs { BrowserTab, css, wait }
 import ./game { Answer }
 import ./grammar { Quantity }
 import ./helpers {
-  enter_storehouse, land_on, namoni, open_journal, press_on, read_as, save_from_another_tab,
-  saved_journal, tie, vamoni,
+  enter_storehouse, land_on, namoni, namoni_record, open_journal, press_on, read_harvests,
+  save_from_another_tab, saved_journal, tie, vamoni,
 }
 import ./island { Island }
 import ./journal { Journal }
@@ -94,7 +94,7 @@ test "whatever the player has begun, she marks what they see, or the page says w
   tab = land_on(namoni)
   tab.resize(1280, 1000)
   enter_storehouse(tab)
-  read_as(tab, 67, 10, 52)
+  read_harvests(tab, namoni_record)
   tie(tab, tied.map(knot => knot.name).join(" "))
   var is_dragging = false
   for _ in 0..rng.between(1, 4) { perform(tab, draw_gesture(edit rng), edit is_dragging) }
@@ -154,5 +154,5 @@ test "nor does the rest of a double click or a held Enter, which began on the an
 
   expect tries_spent(tab) == []
   tab.click("Show the keeper")
-  expect tries_spent(tab) == [Answer { readings: [67, 10, 52], total: tied }]
+  expect tries_spent(tab) == [Answer { readings: namoni_record.harvests(), total: tied }]
 }

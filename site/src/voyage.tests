@@ -1,7 +1,7 @@
 import test_tabs { css, open_tab, wait }
 import ./helpers {
   enter_storehouse, knots_in, land_on, lose, offer, read_as, rukahi, sail, save_from_another_tab,
-  saved_journal, tie, vamoni,
+  saved_journal, tie, vamoni, vamoni_record, win,
 }
 import ./journal { Journal }
 
@@ -30,9 +30,7 @@ test "an island that's deciphered is counted once" {
   for _ in 0..2 {
     tab.visit("/?island=fiendish-290")
     enter_storehouse(tab)
-    read_as(tab, 42, 24, 58)
-    tie(tab, "diamond ring seed barrel")
-    tab.click("Show the keeper")
+    win(tab, vamoni_record)
     tab.click("Sail on")
     expect tab.texts(css(".levels small")) == ["1 deciphered"]
     expect tab.has_text(css(".levels button", showing: "Fiendish"), "1 deciphered")
@@ -51,9 +49,7 @@ test "a second visit to a lost island starts afresh, and a win on it counts" {
   tab.visit("/?island=fiendish-290")
   expect tab.is_visible("10 offerings left")
   enter_storehouse(tab)
-  read_as(tab, 42, 24, 58)
-  tie(tab, "diamond ring seed barrel")
-  tab.click("Show the keeper")
+  win(tab, vamoni_record)
   tab.click("Sail on")
   expect tab.texts(css(".levels small")) == ["1 deciphered"]
 }

@@ -1,8 +1,8 @@
-import test_tabs { BrowserTab, css, open_tab }
-import ./grammar { Quantity }
+import test_tabs { css, open_tab }
 import ./helpers {
-  can_you_see_it, enter_storehouse, is_lit, land_on, namoni, nirimo, not_all_shown, offer, question,
-  read_as, save_from_another_tab, saved_journal, speech, tie, vamoni, wall_says, warning,
+  Record, can_you_see_it, enter_storehouse, is_lit, land_on, namoni, namoni_record, nirimo,
+  not_all_shown, offer, question, save_from_another_tab, saved_journal, speech, vamoni, wall_says,
+  warning, win,
 }
 import ./island { Island }
 import ./journal { Journal, storage_key }
@@ -10,14 +10,6 @@ import ./journal { Journal, storage_key }
 with test_tabs
 
 const gives_up = "That starts the final test, and gives up your"
-
-// Checks the numbers on the old record by winning with them.
-fn expect_record(tab: BrowserTab, barley: Quantity, millet: Quantity, rice: Quantity) {
-  read_as(tab, barley, millet, rice)
-  tie(tab, namoni.language().tie(barley + millet + rice).map(knot => knot.name).join(" "))
-  tab.click("Show the keeper")
-  expect tab.attribute(css("main"), "data-stage") == "won"
-}
 
 test "the way to the storehouse isn't lit on a bare wall, or with a pile left and many ways" {
   tab = land_on(namoni)
@@ -62,7 +54,7 @@ test "a player who's been warned may go, and gets the same test, with no more wa
     == "{gives_up} 9 unused offerings. {warning} You haven’t seen 2 of her knots."
   enter_storehouse(tab)
   expect wall_says(tab) == "Only one way of counting fits these cords."
-  expect_record(tab, 67, 10, 52)
+  win(tab, namoni_record)
   expect wall_says(tab) == "Only one way of counting fits these cords."
 }
 
@@ -106,7 +98,7 @@ test "after ten piles the wall still counts unseen knots, but there's no questio
   expect wall_says(tab) == "{ways} You haven’t seen 3 of her knots." and is_lit(tab)
   tab.click("Go to the storehouse")
   expect tab.count(css("dialog")) == 0 and wall_says(tab) == ways
-  expect_record(tab, 66, 61, 22)
+  win(tab, Record { barley: 66, millet: 61, rice: 22, total_cord: "barrel ring diamond" })
 }
 
 test "the longest warnings fit a phone" {
@@ -153,7 +145,7 @@ test "a pile that another tab offers while the question is open doesn't keep the
   tab.click("Go to the storehouse")
   offer(open_tab("/"), [48])
   tab.click("I’m ready")
-  expect_record(tab, 67, 10, 52)
+  win(tab, namoni_record)
 }
 
 test "the keeper doesn't go on urging the player after another tab has started afresh" {
