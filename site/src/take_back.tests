@@ -1,3 +1,4 @@
+// Once a visit, the player may take their last pile back.
 import test_tabs { BrowserTab, css, open_blank_tab, open_tab, wait }
 import ./helpers {
   can_you_see_it, choose, give, is_lit, knots_in, land_on, namoni, nirimo, offer, open_save,
