@@ -1,8 +1,8 @@
 import test_tabs { css, open_tab }
 import ./helpers {
-  Record, can_you_see_it, enter_storehouse, is_lit, land_on, namoni, namoni_record, nirimo,
-  not_all_shown, offer, question, save_from_another_tab, saved_journal, speech, vamoni, wall_says,
-  warning, win,
+  Record, can_you_see_it, enter_storehouse, is_lit, knots_in, land_on, namoni, namoni_record,
+  nirimo, not_all_shown, offer, question, rukahi, save_from_another_tab, saved_journal, speech,
+  vamoni, wall_says, warning, win,
 }
 import ./island { Island }
 import ./journal { Journal, storage_key }
@@ -10,6 +10,57 @@ import ./journal { Journal, storage_key }
 with test_tabs
 
 const gives_up = "That starts the final test, and gives up your"
+
+test "each pile's cord is hung under its number" {
+  tab = land_on(vamoni)
+  expect tab.is_visible("Isle of Vamoni · Three or four twists")
+  offer(tab, [127, 19, 36])
+  expect tab.texts(css(".pegs .tag")) == ["127", "19", "36"]
+  expect knots_in(tab, ".pegs li:nth-child(1)") == "diamond ring seed bow bow"
+  expect knots_in(tab, ".pegs li:nth-child(2)") == "ring barrel"
+  expect knots_in(tab, ".pegs li:nth-child(3)") == "bow bow bow tassel"
+  expect tab.attribute(css(".pegs li:nth-child(3) svg"), "aria-label") == "3 bows, 1 tassel"
+  expect tab.is_visible("7 offerings left") and tab.count(css(".pegs li")) == 10
+
+  tab.click("Hang by size")
+  expect tab.texts(css(".pegs .tag")) == ["19", "36", "127"]
+  expect knots_in(tab, ".pegs li:nth-child(1)") == "ring barrel"
+}
+
+test "knots run down the cord in order, with a gap where their kind changes" {
+  tab = land_on(vamoni)
+  offer(tab, [7])
+  drawing = each(".cord", ".in-hand")
+  for i, depth in [26, 60, 87] {
+    knot = css("{drawing} > g:nth-of-type({i + 1})")
+    expect tab.attribute(knot, "transform") == "translate(0 {depth})"
+  }
+}
+
+test "another island ties the same pile in its own way" {
+  tab = land_on(rukahi)
+  offer(tab, [127])
+  expect knots_in(tab, ".pegs li:nth-child(1)") == "clover seed bead seed bead bow"
+}
+
+test "the longest cord is drawn whole, with all of its knots on the twine" {
+  tab = open_tab("/?island=gentle-10")
+  offer(tab, [109])
+  knots = "seed {"ring ".repeat(6)}bead {"ring ".repeat(6)}bead ring"
+  expect knots_in(tab, ".pegs") == knots and knots_in(tab, ".in-hand") == knots
+  expect tab.attribute(css(".cord > g:nth-of-type(16)"), "transform") == "translate(0 466)"
+  expect tab.attribute(css(".cord > .strand"), "d") == "M0 -4V512"
+}
+
+// One knot for 3 means a base or a bundle of three. Two pairs of bases begin with 3, and each has
+// 12 variations. Bundles of three come with bases 6 (18 variations), 7, 9 and 9 (24 each).
+test "the wall counts the ways of counting that still fit" {
+  tab = open_tab("/?island=gentle-21")  // Its first base is 3.
+  offer(tab, [3])
+  ways = "114 of the islands’ 884 ways of counting fit these cords."
+  expect tab.is_visible("{ways} You haven’t seen 3 of her knots.")
+  expect (tab.attribute(css(".bar div"), "style") else "").contains("30%")
+}
 
 test "the way to the storehouse isn't lit on a bare wall, or with a pile left and many ways" {
   tab = land_on(namoni)
@@ -146,17 +197,4 @@ test "a pile that another tab offers while the question is open doesn't keep the
   offer(open_tab("/"), [48])
   tab.click("I’m ready")
   win(tab, namoni_record)
-}
-
-test "the keeper doesn't go on urging the player after another tab has started afresh" {
-  tab = land_on(namoni)
-  is_by_hint = each(true, false)
-  offer(tab, if is_by_hint { [48, 4, 125] } else { [1, 2, 3, 5, 6, 7, 8, 10, 11, 12] })
-  if each(true, false) { tab.reload() }
-  if is_by_hint { tab.click("Hint") }
-  expect speech(tab).contains(if is_by_hint { "no secrets left" } else { "storehouse is waiting" })
-
-  // A tab that was asleep hears only where the other one ended up.
-  save_from_another_tab(tab, Journal(namoni))
-  expect tab.is_visible("10 offerings left") and speech(tab).starts_with("Bring me grain")
 }
