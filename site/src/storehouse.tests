@@ -1,7 +1,7 @@
 import test_tabs { BrowserTab, css, open_tab, wait }
 import ./helpers {
-  Record, enter_storehouse, knots_in, knots_listed, land_on, namoni, namoni_record, offer, press_on,
-  read_as, read_harvests, tie, vamoni, vamoni_harvest_cords, vamoni_record, your_cords,
+  Record, enter_storehouse, knots_in, knots_listed, land_on, offer, read_as, read_harvests, tie,
+  vamoni, vamoni_harvest_cords, vamoni_record, your_cords,
 }
 
 with test_tabs
@@ -63,26 +63,6 @@ test "a knot can be dragged along the cord" {
   wait(300ms)
   tab.pointer_up()
   expect total(tab) == "seed ring bow"
-}
-
-test "no try is spent while a knot is being moved, and the page says why" {
-  tab = land_on(namoni)
-  tab.resize(1280, 1000)
-  enter_storehouse(tab)
-  read_harvests(tab, namoni_record)
-  tie(tab, "tassel barrel diamond")
-  if each(true, false) { tab.press_in("Move barrel", "space") } else { tab.click("Move barrel") }
-  tab.press("up")
-  for _ in 0..2 {
-    press_on(tab, "Show the keeper")
-    expect tab.count(css(".fault")) == 0
-    expect tab.is_visible("Put the knot down first, by pressing its handle again.")
-  }
-
-  if each(true, false) { tab.press_in("Move barrel", "space") } else { tab.click("Move barrel") }
-  tab.click("Show the keeper")
-  expect tab.is_visible("The record is whole again")
-  expect tab.is_visible("You used 0 offerings and 1 try.")
 }
 
 test "the cord takes sixteen knots at most" {

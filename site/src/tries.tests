@@ -16,6 +16,26 @@ with test_tabs
 
 const tied: List<Knot> = [:tassel, :barrel, :diamond]
 
+test "no try is spent while a knot is being moved, and the page says why" {
+  tab = land_on(namoni)
+  tab.resize(1280, 1000)
+  enter_storehouse(tab)
+  read_harvests(tab, namoni_record)
+  tie(tab, "tassel barrel diamond")
+  if each(true, false) { tab.press_in("Move barrel", "space") } else { tab.click("Move barrel") }
+  tab.press("up")
+  for _ in 0..2 {
+    press_on(tab, "Show the keeper")
+    expect tab.count(css(".fault")) == 0
+    expect tab.is_visible("Put the knot down first, by pressing its handle again.")
+  }
+
+  if each(true, false) { tab.press_in("Move barrel", "space") } else { tab.click("Move barrel") }
+  tab.click("Show the keeper")
+  expect tab.is_visible("The record is whole again")
+  expect tab.is_visible("You used 0 offerings and 1 try.")
+}
+
 // This goes by where the knots are drawn, since one that's lifted keeps its place in the markup.
 fn answer_on_screen(tab: BrowserTab) -> Answer {
   wait(1s)
