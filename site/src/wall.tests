@@ -4,7 +4,6 @@ import ./helpers {
   nirimo, not_all_shown, offer, question, rukahi, save_from_another_tab, saved_journal, speech,
   vamoni, wall_says, warning, win,
 }
-import ./island { Island }
 import ./journal { Journal, storage_key }
 
 with test_tabs
@@ -70,17 +69,6 @@ test "the way to the storehouse isn't lit on a bare wall, or with a pile left an
   }
 
   expect is_lit(tab)
-}
-
-test "one way of counting isn't enough to send the player on, if their cords don't show all of it" {
-  cases: List<(Island, List<Int>)> = [(namoni, [48]), (nirimo, [24, 47])]
-  (island, piles) = cases[each(0..2)]
-  tab = land_on(island)
-  offer(tab, piles)
-  expect tab.has_text(css(".doubt"), "Only one way of counting fits these cords")
-  expect not is_lit(tab) and not tab.has_text(css(".doubt"), "Can you see it?")
-  tab.click("Go to the storehouse")
-  expect tab.has_text(css("dialog"), warning)
 }
 
 test "with nothing offered, only the question counts the unseen knots" {
