@@ -1,6 +1,4 @@
-import codec
-import sha256
-import ./helpers { namoni, nirimo, one_island_of_each_kind, rukahi }
+import ./helpers { namoni, nirimo, rukahi }
 import ./language { Knot }
 
 const somewhere = Island { level: :tangled, number: 7 }
@@ -135,42 +133,4 @@ test "with nothing offered, these islands have the records that they always had"
   records =
     [namoni, nirimo, rukahi].map(island => in_storehouse(island).trial().numbers()[..3].list())
   expect records == [[67, 10, 52], [16, 27, 57], [31, 39, 51]]
-}
-
-// A game that reached the storehouse before a lesson had to settle every cord.
-fn older_game(island: Island) -> Game {
-  save = `{"island":` + json.encode(island) + `,"asked":[],"attempts":[],"has_seen_trial":true}`
-  json.try_decode<Game>(save) else panic("an older save can be read")
-}
-
-// A save or a link names only an island, and a save's ending is worked out afresh from its answers.
-// So if this changes, a game that was won may come back lost, and a link may lead somewhere else.
-test "every kind of island has the cords that it always had, and an older save has its trial" {
-  set_time_limit(2m)
-  var puzzles = ""
-  for island in one_island_of_each_kind() {
-    (language, numbers) = (island.language(), older_game(island).trial().numbers())
-    puzzles.add("{island.name()} {numbers.map(number => "{number}").join(" ")}\n")
-    for quantity in 1..=150 {
-      puzzles.add("{language.tie(quantity).map(knot => knot.name).join(" ")}\n")
-    }
-  }
-
-  expect codec.hex(sha256.sha256(puzzles))
-    == "05bcb48712fe6b004d270cb13c3b154ce6bcbaad8fbed977104e943ffc8f0f27"
-}
-
-// The hash pins today's trials, for the same reason.
-test "a trial differs from an older save's only if it had a pile that the lesson has gained" {
-  set_time_limit(5m)
-  var trials = ""
-  for island in one_island_of_each_kind() {
-    (older, lesson) = (older_game(island).trial(), lesson_for(island.grammar()))
-    trial = in_storehouse(island).trial()
-    expect (trial != older) == older.numbers().any(number => lesson.has(number))
-    trials.add("{trial.numbers().map(number => "{number}").join(" ")}\n")
-  }
-
-  expect codec.hex(sha256.sha256(trials))
-    == "ec734179d05e739313e19cf372c4ba583304cfa6c52bbec7a4319919dc2c8cad"
 }

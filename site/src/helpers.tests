@@ -206,6 +206,10 @@ pub const your_cords = "[aria-label='Your cords']"
 
 pub fn piles_on_wall(tab: BrowserTab) -> List<Text> { tab.texts(css("{your_cords} .tag")) }
 
+pub fn take_back_buttons(tab: BrowserTab) -> List<Text> {
+  tab.texts(css("button")).filter(label => label.starts_with("Take back"))
+}
+
 // What the wall says once one way of counting is left, and what the question warns of.
 pub const not_all_shown =
   "Only one way of counting fits these cords, but they don’t show all of it."

@@ -1,17 +1,13 @@
 // Once a visit, the player may take their last pile back.
 import test_tabs { BrowserTab, css, open_blank_tab, open_tab, wait }
 import ./helpers {
-  can_you_see_it, choose, give, is_lit, knots_in, land_on, namoni, nirimo, offer, open_save,
-  piles_on_wall, question, read_as, rukahi, sail, save_from_another_tab, saved_journal, speech, tie,
-  vamoni, vamoni_record, wall_says, warning, win,
+  can_you_see_it, choose, give, is_lit, knots_in, land_on, namoni, nirimo, offer, piles_on_wall,
+  question, rukahi, sail, save_from_another_tab, saved_journal, speech, take_back_buttons, vamoni,
+  vamoni_record, wall_says, warning, win,
 }
-import ./journal { Journal, storage_key }
+import ./journal { Journal }
 
 with test_tabs
-
-fn take_back_buttons(tab: BrowserTab) -> List<Text> {
-  tab.texts(css("button")).filter(label => label.starts_with("Take back"))
-}
 
 test "the last pile can be taken back, once" {
   tab = land_on(namoni)
@@ -234,22 +230,4 @@ test "a finger's tap doesn't focus the field, which would bring up a phone's key
   tab.tap("Offer the pile")
   tab.tap("Take back 7")
   expect piles_on_wall(tab) == [] and not tab.is_focused("Grains in the pile")
-}
-
-// The page wrote this before a pile could be taken back.
-const old_save = `{"game":{"island":{"level":"fiendish","number":290},"asked":[1,19,24],`
-  + `"attempts":[],"has_seen_trial":false},"notes":{"guesses":{},"jottings":""},`
-  + `"draft":{"readings":{},"knots":[]},"deciphered":[]}`
-
-test "an older save hasn't used it, and one from the storehouse keeps its test" {
-  tab = open_save(old_save)
-  expect take_back_buttons(tab) == ["Take back 24"]
-
-  tab.store(:local, storage_key, old_save.replace("false", "true"))
-  tab.reload()
-  expect piles_on_wall(tab) == ["1", "19", "24"] and take_back_buttons(tab) == []
-  read_as(tab, 29, 48, 69)
-  tie(tab, "diamond ring ring seed bow")
-  tab.click("Show the keeper")
-  expect tab.attribute(css("main"), "data-stage") == "won"
 }

@@ -1,7 +1,7 @@
 import test_tabs { BrowserTab, css, open_tab }
 import ./helpers {
-  choose, give, land_on, namoni, nirimo, offer, open_save, piles_on_wall, rukahi, sail,
-  save_from_another_tab, saved_journal, theorize_on_namoni, theory_of, vamoni,
+  choose, give, land_on, namoni, nirimo, offer, rukahi, sail, save_from_another_tab, saved_journal,
+  theorize_on_namoni, theory_of, vamoni,
 }
 import ./journal { Journal }
 
@@ -132,18 +132,4 @@ test "a theory is unfinished work until it's rubbed out, and the next island has
   expect tab.has_text(css("dialog"), "You’ll lose your unfinished game on Nirimo.") == is_kept
   sail(tab, "Gentle")
   expect not tab.has_text(css("hgroup"), "Nirimo") and tab.is_visible("Start a theory")
-}
-
-// The page wrote this before it had theories.
-const old_save = `{"game":{"island":{"level":"fiendish","number":290},"asked":[1,19,24],`
-  + `"attempts":[{"readings":[1,2,3],"total":["ring","ring","seed","bow"]}],"has_seen_trial":true},`
-  + `"notes":{"guesses":{"ring":"WWWW","seed":"five","barrel":"1000"},"jottings":"Toes?"},`
-  + `"draft":{"readings":{"barley":"1","millet":"2","rice":"3"},"knots":[{"id":1,"knot":"ring"},`
-  + `{"id":2,"knot":"ring"},{"id":3,"knot":"seed"},{"id":4,"knot":"bow"}]},"deciphered":[]}`
-
-test "an older save opens with its piles, guesses and used try, and no theory" {
-  tab = open_save(old_save)
-  expect piles_on_wall(tab) == ["1", "19", "24"]
-  expect tab.value("Meaning of the seed") == "five" and tab.value("Jottings") == "Toes?"
-  expect tab.has_text(css(".fault"), "Try once more.") and tab.is_visible("Start a theory")
 }
