@@ -1,10 +1,30 @@
 import test_tabs { BrowserTab, css, open_tab, wait }
 import ./helpers {
-  enter_storehouse, knots_in, land_on, offer, open_save, read_as, rukahi, sail, speech, tie, vamoni,
+  can_you_see_it, enter_storehouse, knots_in, land_on, lesson_shown, namoni_record, offer,
+  open_save, read_as, rukahi, sail, speech, tie, vamoni, wall_says, win,
 }
 import ./journal { storage_key }
 
 with test_tabs
+
+// This is the example in README.md.
+test "a whole game can be played from a link" {
+  tab = open_tab("/?island=gentle-57")
+  expect tab.has_text(css("hgroup"), "Namoni")
+  offer(tab, [48, 4, 125])
+  expect [1, 2, 3].map(peg => knots_in(tab, ".pegs li:nth-child({peg})"))
+    == ["ring tassel tassel tassel tassel bow bow bow", "tassel diamond", "barrel"]
+  expect wall_says(tab) == can_you_see_it
+
+  enter_storehouse(tab)
+  win(tab, namoni_record)
+  expect tab.is_visible("You used 3 offerings and 1 try.")
+  expect tab.texts(css(".secrets li")).has(
+    "The diamond takes 1 away, for a count that’s 1 short of a multiple of 5. "
+      + "It hangs below all the other knots."
+  )
+  expect lesson_shown(tab) == [1, 3, 4, 24, 124]
+}
 
 test "a newcomer's island and cords outlast a reload" {
   tab = open_tab("/")

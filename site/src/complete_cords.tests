@@ -1,8 +1,9 @@
 // The page only calls the cords complete if they settle how she ties every number.
-import test_tabs { BrowserTab, css }
+import test_tabs { BrowserTab }
 import ./helpers {
-  can_you_see_it, enter_storehouse, is_lit, karuwa, land_on, lose, namoni, nirimo, not_all_shown,
-  numbers_in, offer, question, rukahi, soteni, speech, teniso, wall_says, warning,
+  can_you_see_it, enter_storehouse, is_lit, karuwa, land_on, lesson_shown, lose, namoni, nirimo,
+  not_all_shown, offer, question, record_shown, rukahi, soteni, speech, teniso, vahini, wall_says,
+  warning,
 }
 import ./island { Island }
 
@@ -39,8 +40,8 @@ test "the only cord that shows that is among the ending's piles, and isn't in th
   enter_storehouse(tab)
   tab.reload()
   lose(tab)
-  expect not tab.texts(css(".old-record b")).has("72")
-  expect numbers_in(tab.texts(css(".secrets p"))[1]) == [1, 5, 6, 12, 27, 72]
+  expect not record_shown(tab).has(72)
+  expect lesson_shown(tab) == [1, 5, 6, 12, 27, 72]
 }
 
 test "cords aren't complete while subtraction could reach further, even if no island's does" {
@@ -77,4 +78,26 @@ test "cords that settle every number need no more" {
   tab = land_on(island)
   offer(tab, piles)
   expect_complete(tab)
+}
+
+test "a player who takes every hint is only urged on after the last" {
+  tab = land_on(vahini)
+  for pile in [1, 3, 23, 95, 12, 36, 2] {
+    expect not is_lit(tab)
+    tab.click("Hint")
+    expect tab.value("Grains in the pile") == "{pile}"
+    tab.click("Offer the pile")
+    if pile is 12 | 36 { expect wall_says(tab) == not_all_shown }
+  }
+
+  expect_complete(tab)
+  enter_storehouse(tab)
+  lose(tab)
+  expect record_shown(tab) == [21, 48, 54, 123]
+}
+
+test "a hint that's skipped is still wanted after the last one" {
+  tab = land_on(vahini)
+  offer(tab, [1, 3, 23, 95, 12, 2])
+  expect expect_incomplete(tab) == "36"
 }

@@ -1,8 +1,8 @@
 import test_tabs { BrowserTab, css }
 import ./helpers {
-  Record, choose, enter_storehouse, hand_in, knots_in, land_on, lose, nirimo, offer, read_as,
-  rukahi, speech, teniso, theorize_on_namoni, theorize_on_vamoni, tie, vamoni, vamoni_harvest_cords,
-  vamoni_later_record, vamoni_record, win, worth_on_vamoni, your_cords,
+  Record, choose, enter_storehouse, hand_in, knots_in, land_on, lesson_shown, lose, nirimo, offer,
+  read_as, rukahi, speech, tapuni, teniso, theorize_on_namoni, theorize_on_vamoni, tie, vamoni,
+  vamoni_harvest_cords, vamoni_later_record, vamoni_record, win, worth_on_vamoni, your_cords,
 }
 import ./island { Island }
 
@@ -124,6 +124,17 @@ test "the ending says where minus one and the dozen hang, so 72 is seed, clover,
     "The tassel marks whole dozens, and the other knots count them. "
       + "It’s tied for just the multiples of 12. It hangs at the very bottom."
   )
+}
+
+test "where the largest place is at the top, a bundle hangs above the ones of its place" {
+  tab = land_on(tapuni)
+  enter_storehouse(tab)
+  lose(tab)
+  expect tab.texts(css(".secrets li")).has(
+    "The tassel counts 5 of its place. It’s tied as often as it fits. "
+      + "It hangs above any barrel of that place."
+  )
+  expect lesson_shown(tab) == [1, 3, 4, 12, 28, 48, 58]
 }
 
 test "it says nothing of the twists that an island lacks" {

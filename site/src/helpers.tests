@@ -42,6 +42,12 @@ pub const karuwa = Island { level: :tangled, number: 87 }
 // Here the bases are 20 and 20, so it takes a large pile to show what the second place holds.
 pub const soteni = Island { level: :fiendish, number: 11 }
 
+// Here a bare wall takes seven hints, which is as many as any island does.
+pub const vahini = Island { level: :fiendish, number: 1 }
+
+// Here a barrel is one and a tassel a bundle of five, with the largest place at the top.
+pub const tapuni = Island { level: :fiendish, number: 108 }
+
 // An old record, worked out by hand, or a player's answer to one.
 pub data Record { barley: Quantity, millet: Quantity, rice: Quantity, total_cord: Text }
 
@@ -258,7 +264,7 @@ pub fn win(tab: BrowserTab, record: Record) {
   hand_in(tab, record)
   expect tab.attribute(css("main"), "data-stage") == "won"
   expect tab.is_visible("The record is whole again")
-  expect tab.texts(css(".old-record b")) == record.numbers().map(number => "{number}")
+  expect record_shown(tab) == record.numbers()
 }
 
 pub fn lose(tab: BrowserTab) {
@@ -268,6 +274,14 @@ pub fn lose(tab: BrowserTab) {
     tab.click("Show the keeper")
   }
 }
+
+// The four numbers on the old record, once the game is over.
+pub fn record_shown(tab: BrowserTab) -> List<Int> {
+  numbers_in(tab.texts(css(".old-record b")).join(" "))
+}
+
+// The piles that the ending says "give it all away".
+pub fn lesson_shown(tab: BrowserTab) -> List<Int> { numbers_in(tab.texts(css(".secrets p"))[1]) }
 
 pub fn tie(tab: BrowserTab, knots: Str) {
   for knot in knots.words() { tab.click("Tie the {knot}") }

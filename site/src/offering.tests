@@ -1,7 +1,7 @@
 import test_tabs { css, open_tab, wait }
 import ./helpers {
-  can_you_see_it, knots_in, land_on, namoni, offer, save_from_another_tab, saved_journal, speech,
-  vamoni,
+  can_you_see_it, knots_in, land_on, namoni, nirimo, offer, save_from_another_tab, saved_journal,
+  speech, vamoni,
 }
 import ./journal { Journal }
 
@@ -27,6 +27,27 @@ test "she ties a knot at a time, and a cord that's interrupted is still hung who
   offer(tab, [6])
   expect knots_in(tab, ".in-hand") == "seed bow"
   expect knots_in(tab, ".pegs li:nth-child(1)") == "diamond ring seed bow bow"
+}
+
+test "she has a remark for each of the ten piles" {
+  tab = land_on(nirimo)
+  remarks = [
+    "That is 1, as any child here could tell you.",
+    "So: 2. Hang it with the rest, and compare.",
+    "My grandmother tied 3 just so.",
+    "There is one right way to tie 4, and this is it.",
+    "Ah, 5. My fingers know that one by themselves.",
+    "So: 6. Hang it with the rest, and compare.",
+    "My grandmother tied 7 just so.",
+    "There is one right way to tie 8, and this is it.",
+    "Ah, 9. My fingers know that one by themselves.",
+    "That is 10, and my last peg. The storehouse is waiting.",
+  ]
+
+  for i, expected in remarks {
+    offer(tab, [i + 1])
+    expect speech(tab) == expected
+  }
 }
 
 test "a pile that's offered twice costs one offering" {

@@ -6,8 +6,9 @@ import sha256
 import test_tabs { BrowserTab, css }
 import ./game { Game }
 import ./helpers {
-  Record, is_lit, land_on, not_all_shown, one_island_of_each_kind, open_save, piles_on_wall,
-  read_harvests, take_back_buttons, teniso, tie, wall_says, win,
+  Record, hand_in, is_lit, land_on, lesson_shown, lose, not_all_shown, one_island_of_each_kind,
+  open_save, piles_on_wall, read_harvests, record_shown, take_back_buttons, teniso, tie, wall_says,
+  win,
 }
 import ./island { Island }
 import ./journal { Journal, storage_key }
@@ -58,7 +59,7 @@ const older_record = Record { barley: 13, millet: 42, rice: 17, total_cord: "see
 
 fn expect_won_with_72(tab: BrowserTab) {
   expect tab.is_visible("The record is whole again")
-  expect tab.texts(css(".old-record b")) == ["13", "42", "17", "72"]
+  expect record_shown(tab) == older_record.numbers()
 }
 
 test "a game that was saved in the storehouse keeps its test" with test_tabs {
@@ -73,6 +74,26 @@ test "a game that was saved in the storehouse keeps its test" with test_tabs {
 test "a game that was won is still won, with the same record" with test_tabs {
   tab = open_save(teniso_save(`{"readings":[13,42,17],"total":["seed","clover","tassel"]}`, true))
   expect_won_with_72(tab)
+}
+
+test "a game with a try used has one left, and its loss outlasts a reload" with test_tabs {
+  tab = open_save(teniso_save(`{"readings":[13,42,17],"total":["seed","tassel","clover"]}`, true))
+  expect tab.has_text(
+    css(".fault"),
+    "Your total has the right knots in the wrong order. Try once more.",
+  )
+  hand_in(tab, Record { ..older_record, total_cord: "seed" })
+  expect tab.is_visible("The cords kept their secret")
+  tab.reload()
+  expect record_shown(tab) == older_record.numbers()
+  expect tab.texts(css(".mark")) == ["✓ right", "✓ right", "✓ right", "not 7"]
+  expect lesson_shown(tab) == [1, 5, 6, 12, 27, 72]
+}
+
+test "an older save's test avoids the pile that was taken back" with test_tabs {
+  tab = open_save(teniso_save("", true).replace(`"attempts"`, `"taken_back":42,"attempts"`))
+  lose(tab)
+  expect record_shown(tab) == [41, 58, 45, 144]
 }
 
 test "going to the storehouse again, from a tab that's behind, doesn't set another test"

@@ -36,6 +36,29 @@ test "no try is spent while a knot is being moved, and the page says why" {
   expect tab.is_visible("You used 0 offerings and 1 try.")
 }
 
+fn beside_the_button(tab: BrowserTab) -> Text {
+  tab.texts(css(".storehouse footer small")).join(" ")
+}
+
+test "a lifted knot is mentioned before a missing reading, and Escape puts it back" {
+  tab = land_on(namoni)
+  enter_storehouse(tab)
+  tie(tab, "tassel barrel diamond")
+  unread = "Read each harvest as a number from 1 to 150, and tie the total."
+  expect beside_the_button(tab) == unread and tab.is_disabled("Show the keeper")
+
+  tab.press_in("Move barrel", "space")
+  tab.press("up")
+  expect beside_the_button(tab) == "Put the knot down first, by pressing its handle again."
+  tab.press("escape")
+  expect beside_the_button(tab) == unread and answer_on_screen(tab).total == tied
+
+  read_harvests(tab, namoni_record)
+  expect beside_the_button(tab) == "You have two tries."
+  tab.click("Show the keeper")
+  expect tab.has_text(css(".fault"), "Your total has the right knots in the wrong order.")
+}
+
 // This goes by where the knots are drawn, since one that's lifted keeps its place in the markup.
 fn answer_on_screen(tab: BrowserTab) -> Answer {
   wait(1s)
@@ -159,6 +182,19 @@ test "a tab that's behind doesn't spend a try on another tab's answer, and says 
   tab.click("Show the keeper")
   expect tries_spent(tab) == []
   expect tab.is_visible("Another tab has changed this game, so she marked nothing.")
+}
+
+test "another tab's jottings and theory don't hold up the answer, and aren't lost" {
+  var journal = with_answer(namoni, [:barrel, :tassel, :diamond])
+  journal.notes.jottings = "Fives?"
+  journal.revise_theory(namoni, :start)
+  tab = left_behind(journal)
+  tab.click("Show the keeper")
+  expect tab.is_visible("The record is whole again") and tries_spent(tab).size == 1
+  expect saved_journal(tab).notes.jottings == "Fives?"
+  expect tab.is_visible(
+    "Your theory ties 0 of the 150 numbers as she does. The first that it misses is 1."
+  )
 }
 
 test "nor does the rest of a double click or a held Enter, which began on the answer before" {
