@@ -2,6 +2,7 @@
 import browser
 import ./grammar { Quantity, largest }
 import ./lesson { hint, most_offerings }
+import ./presses { ignore_if_held, is_repeated }
 import ./scene { Scene }
 import ./session
 import ./tying
@@ -69,7 +70,7 @@ pub view Offering() {
           max={largest}
           required
           value={edit @pile}
-          on.keydown.enter={if event.repeat { event.prevent_default() }}
+          on.keydown.enter={ignore_if_held(event)}
         />
       </div>
       <div class="choices">
@@ -87,7 +88,7 @@ pub view Offering() {
 view TakeBack(on.taken: Quantity) {
   fn press(pile: Quantity, click: PointerEvent) {
     // A double click may have begun on "Offer the pile", or when this named another pile.
-    if click.click_count > 1 { return }
+    if is_repeated(click) { return }
     shown = session.visit.island
     if session.take_back(pile) { on.taken(pile) }
 

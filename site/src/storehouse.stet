@@ -4,6 +4,7 @@ import extra/sortable
 import widgets/toasts
 import ./cord_art { CordArt }
 import ./grammar { largest }
+import ./presses { ignore_if_held, is_repeated }
 import ./session
 import ./total_cord { KnotBasket, TotalCord }
 import ./trial { Crop }
@@ -55,7 +56,7 @@ pub view Storehouse() {
         class="primary"
         disabled={@obstacle is not none}
         on.click={show_the_keeper(event)}
-        on.keydown.enter={if event.repeat { event.prevent_default() }}
+        on.keydown.enter={ignore_if_held(event)}
       >
         "Show the keeper"
       </button>
@@ -65,7 +66,7 @@ pub view Storehouse() {
 
 fn show_the_keeper(click: PointerEvent) {
   // A double click, like a held Enter, may have begun when another answer was on the screen.
-  if click.click_count > 1 { return }
+  if is_repeated(click) { return }
   if not session.hand_in() {
     toasts.show("Another tab has changed this game, so she marked nothing.", kind: :warning)
   }
