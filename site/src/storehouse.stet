@@ -3,6 +3,7 @@ import browser
 import extra/sortable
 import widgets/toasts
 import ./cord_art { CordArt }
+import ./game { Answer }
 import ./grammar { largest }
 import ./presses { ignore_if_held, is_repeated }
 import ./session
@@ -21,12 +22,12 @@ pub view Storehouse() {
     on.move: session.move_knot(value),
   )
   live earlier = session.visit.attempts.last()
-  live obstacle: Text? = match session.draft.answer() {
-    // The draft only hears of a move at the drop, so until then it isn't what the player sees.
-    _ if @board.holding is not none => "Put the knot down first, by pressing its handle again."
-    none => "Read each harvest as a number from 1 to {largest}, and tie the total."
-    some(answer) if @earlier == answer => "Change something before you show her again."
-    some(_) => none
+
+  // The draft only hears of a move at the drop, so until then it isn't what the player sees.
+  live obstacle: Text? = if @board.holding is not none {
+    "Put the knot down first, by pressing its handle again."
+  } else {
+    obstacle_in(session.draft.answer(), @earlier)
   }
 
   // This isn't a form, since a stray Enter in a reading would use up a try.
@@ -62,6 +63,14 @@ pub view Storehouse() {
       </button>
     </footer>
   </section>
+}
+
+fn obstacle_in(answer: Answer?, earlier: Answer?) -> Text? {
+  if answer is none {
+    return "Read each harvest as a number from 1 to {largest}, and tie the total."
+  }
+
+  if answer == earlier { "Change something before you show her again." } else { none }
 }
 
 fn show_the_keeper(click: PointerEvent) {
