@@ -44,7 +44,7 @@ view Page() {
         }
       }
       <Wall/>
-      if session.stage is :offering | :storehouse { <Notebook/> }
+      if not session.stage.is_over() { <Notebook/> }
     </main>
     if @is_reading_guide { <Guide on.close={@is_reading_guide = false}/> }
     if @is_setting_sail { <SetSail on.close={@is_setting_sail = false}/> }

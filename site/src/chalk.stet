@@ -16,13 +16,13 @@ pub fn chalk(
   quantity: Quantity,
 ) -> List<Text> {
   spec cord = language.tie(quantity)
-  claim if stage is :offering | :storehouse and (theory is none or not wall.has(quantity)) {
+  claim if not stage.is_over() and (theory is none or not wall.has(quantity)) {
     result.size == cord.size and every i, knot in cord { result[i] == notes.guess(knot) }
   }
 
-  claim if stage is :won | :lost { result == gloss(language.grammar, quantity) }
+  claim if stage.is_over() { result == gloss(language.grammar, quantity) }
 
-  if stage is :won | :lost { return gloss(language.grammar, quantity) }
+  if stage.is_over() { return gloss(language.grammar, quantity) }
   if theory is some(stated) and wall.has(quantity) {
     return by_theory(stated, notes, language.tie(quantity))
   }
@@ -50,7 +50,7 @@ pub proof fn gives_nothing_away(
   wall: [Quantity],
   harvest: Quantity,
 ) {
-  require stage != :won and stage != :lost and (theory is none or not wall.has(harvest))
+  require not stage.is_over() and (theory is none or not wall.has(harvest))
   claim every label in chalk(stage, language, notes, theory, wall, harvest) {
     label == "" or any _, guess in notes.guesses { label == guess }
   }

@@ -12,6 +12,13 @@ pub const most_attempts = 2
 pub type Stage = offering | storehouse | won | lost
 pub type Offer = accepted | repeated | too_late
 
+pub fn Stage.is_over(self) -> Bool {
+  // Code and claims both go by this, so it says for itself which stages are still in play.
+  claim result == (self is not :offering | :storehouse)
+
+  self is :won | :lost
+}
+
 // The readings are in the order of `Crop.all`.
 pub data Answer { readings: List<Quantity>, total: Cord }
 pub Answer is Json
@@ -52,7 +59,7 @@ pub spec fn Game.follows(self, earlier: Game) -> Bool {
     @has_seen_trial and @asked == earlier.asked and @trial() == earlier.trial()
   }
 
-  is_ending_final = if earlier.stage() is :won | :lost { identical(self, earlier) }
+  is_ending_final = if earlier.stage().is_over() { identical(self, earlier) }
   @island == earlier.island and is_nothing_given_back and is_trial_fixed and is_ending_final
 }
 

@@ -125,7 +125,7 @@ pub type Revision = start | choose(Choice) | give(Knot, meaning: Sign?) | rub_ou
 // or have ended the game, started it afresh, or started or rubbed out the theory.
 pub fn Journal.revise_theory(edit self, shown: Island, revision: Revision) {
   claim self == Journal { ..old self, theory: @theory }
-  claim if shown != @game.island or @game.stage() is :won | :lost { @theory == old @theory }
+  claim if shown != @game.island or @game.stage().is_over() { @theory == old @theory }
 
   // A theory is only lost by rubbing it out.
   claim if old @theory is not none and revision != :rub_out { @theory is not none }
@@ -136,7 +136,7 @@ pub fn Journal.revise_theory(edit self, shown: Island, revision: Revision) {
     @theory == old @theory
   }
 
-  if shown != @game.island or @game.stage() is :won | :lost { return }
+  if shown != @game.island or @game.stage().is_over() { return }
   match revision {
     :start => if @theory is none { @theory = Theory() }
     :choose(choice) => if edit @theory is some(theory) { theory.choose(choice) }
@@ -150,7 +150,7 @@ pub fn Journal.revise_theory(edit self, shown: Island, revision: Revision) {
 // Whether the player would lose something by leaving.
 pub fn Journal.is_midway(self) -> Bool {
   untouched = Journal { game: Game(@game.island), deciphered: @deciphered }
-  self != untouched and @game.stage() is :offering | :storehouse
+  self != untouched and not @game.stage().is_over()
 }
 
 // `giving_up` is the island whose unfinished game the player has agreed to lose, if there is one.
@@ -160,7 +160,7 @@ pub fn Journal.sail_to(edit self, island: Island, giving_up: Island?) -> Bool {
   claim if giving_up == old @game.island or not old @is_midway() { result }
 
   // Nothing of an unfinished game is lost, unless it's the one that the player gave up.
-  claim if giving_up != old @game.island and old @game.stage() is :offering | :storehouse {
+  claim if giving_up != old @game.island and not old @game.stage().is_over() {
     @game.stage() == old @game.stage()
       and @game.asked == old @game.asked
       and @game.taken_back == old @game.taken_back

@@ -62,14 +62,14 @@ pub fn mark_wall(
   theory: Theory?,
   piles: [Quantity],
 ) -> List<Mark> {
-  claim if stage is :offering | :storehouse and theory is some(stated) {
+  claim if not stage.is_over() and theory is some(stated) {
     result.size == piles.size
       and every i, pile in piles { result[i] == mark(stated, pile, language.tie(pile)) }
   } else {
     result.is_empty()
   }
 
-  if stage is :won | :lost { return [] }
+  if stage.is_over() { return [] }
   stated = theory else return []
   piles.map(pile => mark(stated, pile, language.tie(pile)))
 }

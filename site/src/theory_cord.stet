@@ -10,7 +10,7 @@ pub view TheoryCord(theory: Theory, quantity: Quantity) {
   sketch = theory.tie(quantity)
 
   // Once the game is over, chalk tells the truth, and the theory's might not.
-  labels: List<Text> = if session.stage is :won | :lost {
+  labels: List<Text> = if session.stage.is_over() {
     sketch.map(_ => "")
   } else {
     gloss(theory.choices.grammar(), quantity)

@@ -21,7 +21,7 @@ pub proof fn tells_only_what_the_wall_shows(
   theory: Theory?,
   wall: [Quantity],
 ) {
-  require stage is :offering | :storehouse
+  require not stage.is_over()
   require every pile in wall { keeper.tie(pile) == other.tie(pile) }
   claim mark_wall(stage, keeper, theory, wall) == mark_wall(stage, other, theory, wall)
   claim every pile in wall {
