@@ -96,14 +96,11 @@ pub fn Journal.hand_in(edit self, shown: Journal) -> Bool {
     @game.attempts.has(answer)
   }
 
-  claim every answer in @game.attempts {
-    old @game.attempts.has(answer) or old @draft.answer() == answer
-  }
-
-  // A try is only spent on the answer that they saw, in the game that they saw.
+  // A try is only spent on the answer that they wrote down and saw, in the game that they saw.
   claim @game.attempts == old @game.attempts
     or (old @game == shown.game
       and shown.draft.answer() is some(seen)
+      and old @draft.answer() == seen
       and @game.attempts == shown.game.attempts + [seen])
 
   // An island counts as deciphered just when it's won, and only once.
