@@ -41,7 +41,8 @@ fn by_theory(theory: Theory, notes: Notes, cord: [Knot]) -> List<Text> {
 }
 
 // While there's still a try to use, the chalk tells the player nothing that they didn't write,
-// unless it's their own theory's, on the wall.
+// unless it's their own theory's, on the wall. `chalk`'s claim takes `Notes.guess` on trust, and
+// would still hold if that filled in a blank. This wouldn't.
 pub proof fn gives_nothing_away(
   stage: Stage,
   language: Language,
