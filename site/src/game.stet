@@ -30,8 +30,7 @@ pub type Game {
   pub readonly taken_back: Quantity? = none,
   pub readonly attempts: List<Answer> = [],
   has_seen_trial: Bool = false,
-  // This is set on entering the storehouse. An older save that was already there lacks it, and
-  // keeps a trial that only avoids the lesson's outline.
+  // This is set on entering the storehouse, except by older pages. See `lesson_to_avoid`.
   avoids_whole_lesson: Bool = false,
 }
   claim @asked.size <= most_offerings
@@ -135,35 +134,44 @@ pub fn Game.enter_storehouse(edit self) {
   @avoids_whole_lesson = true
 }
 
-fn Game.has_older_trial(self) -> Bool { @has_seen_trial and not @avoids_whole_lesson }
-
+// It avoids the piles on the wall, one that was taken back, and those of the lesson.
 pub fn Game.trial(self) -> Trial {
-  claim every number in result.numbers() { not @asked.has(number) and @taken_back != number }
-
-  // Other piles would have shown all that the player needs, in the grammar that she ties with.
   spec grammar = @island.language().grammar
   claim every number in result.numbers() {
-    if @has_older_trial() {
-      not outline_for(grammar).has(number)
-    } else {
-      is_familiar(grammar, lesson_for(grammar), number) and not lesson_for(grammar).has(number)
-    }
+    not @asked.has(number) and @taken_back != number and not @lesson_to_avoid().has(number)
+  }
+
+  // Other piles would have shown all that the player needs, in the grammar that she ties with.
+  claim if lesson_for(grammar) returns lesson {
+    every number in result.numbers() { is_familiar(grammar, lesson, number) }
   }
 
   // Untying a cord doesn't make the player forget it.
   var ever_asked = @asked
   if @taken_back is some(pile) { ever_asked.push(pile) }
-  ways = @island.grammar()
-  if @has_older_trial() {
-    return set_trial(ways, ever_asked, outline_for(ways), @island.number)
-  }
-
-  trial = set_trial(ways, ever_asked, lesson_for(ways), @island.number)
-  prove every number in trial.numbers() { is_familiar(ways, lesson_for(ways), number) } by {
-    leaves_no_surprise(ways, number)
+  trial = set_trial(@island.grammar(), ever_asked, @lesson_to_avoid(), @island.number)
+  prove every number in trial.numbers() {
+    if lesson_for(grammar) returns lesson { is_familiar(grammar, lesson, number) }
+  } by {
+    if lesson_for(grammar) returns _ { leaves_no_surprise(grammar, number) }
   }
 
   trial
+}
+
+// A trial that has been seen never changes. Older pages knew only the lesson's outline, so a game
+// that one of them took to the storehouse goes on avoiding just that.
+fn Game.lesson_to_avoid(self) -> List<Quantity> {
+  claim result
+    == if @has_seen_trial and not @avoids_whole_lesson {
+      outline_for(@island.language().grammar)
+    } else {
+      lesson_for(@island.language().grammar)
+    }
+
+  grammar = @island.grammar()
+  is_older_trial = @has_seen_trial and not @avoids_whole_lesson
+  if is_older_trial { outline_for(grammar) } else { lesson_for(grammar) }
 }
 
 // Handing in the same answer again, as by a double click, doesn't use up an attempt.
