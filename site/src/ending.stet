@@ -5,7 +5,8 @@ import ./grammar { Quantity }
 import ./keeper_art { Portrait }
 import ./knot_art { KnotIcon }
 import ./lesson { lesson_for }
-import ./marks { at_the_end, misses }
+import ./marks { at_the_end }
+import ./rivals { misses }
 import ./secrets { explain_knots, explain_places }
 import ./session
 import ./theory { Theory }

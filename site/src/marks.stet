@@ -1,8 +1,8 @@
 // How a theory fares against the cords on the wall, and at the end, against all of hers.
 import ./game { Stage }
-import ./grammar { Quantity, Sign, largest, quantities }
+import ./grammar { Quantity, largest }
 import ./language { Knot, Language }
-import ./theory { Theory }
+import ./theory { Theory, fill_in }
 
 pub table Mark | words: Str {
   fits         | "fits"
@@ -17,42 +17,6 @@ pub fn mark(theory: Theory, pile: Quantity, cord: [Knot]) -> Mark {
 
   if theory.fits(pile, cord) { return :fits }
   if fill_in(theory, pile, cord).fits(pile, cord) { :might_fit } else { :does_not_fit }
-}
-
-// Where the theory's cord has a "?", only the knot that hangs there on hers could take that
-// meaning.
-pub fn fill_in(theory: Theory, pile: Quantity, cord: [Knot]) -> Theory {
-  claim result.builds_on(theory)
-  claim every sign: Sign {
-    result.knot(sign) == theory.knot(sign) or any knot in cord { result.knot(sign) == knot }
-  }
-
-  claim every fuller: Theory {
-    if fuller.builds_on(theory) and fuller.fits(pile, cord) {
-      result.fits(pile, cord) and fuller.builds_on(result)
-    }
-  }
-
-  signs = theory.choices.grammar().spell(pile)
-  var filled = theory
-  for i, sign in signs {
-    invariant filled.builds_on(theory)
-    invariant every other: Sign {
-      filled.knot(other) == theory.knot(other) or any knot in cord { filled.knot(other) == knot }
-    }
-
-    invariant every fuller: Theory {
-      if fuller.builds_on(theory) and fuller.fits(pile, cord) {
-        fuller.builds_on(filled) and every done in signs[..i] { filled.knot(done) is not none }
-      }
-    }
-
-    if cord.get(i) is some(knot) and filled.knot(sign) is none and filled.meaning(knot) is none {
-      filled.give(knot, sign)
-    }
-  }
-
-  filled
 }
 
 // A mark for each pile in turn, or none at all if there's no theory or the game is over.
@@ -84,17 +48,6 @@ pub fn in_the_notebook(marks: [Mark]) -> Text {
 pub fn before_going(marks: [Mark]) -> List<Text> {
   misfits = marks.count(found => found == :does_not_fit)
   if misfits == 0 { [] } else { ["Your theory doesn’t fit {misfits} of your cords."] }
-}
-
-// The numbers that the theory doesn't tie as she does, from the smallest up.
-pub fn misses(theory: Theory, language: Language) -> List<Quantity> {
-  claim every quantity: Quantity {
-    result.has(quantity) == not theory.fits(quantity, language.tie(quantity))
-  }
-
-  claim every i in 1..result.size { result[i - 1] < result[i] }
-
-  quantities().filter(quantity => not theory.fits(quantity, language.tie(quantity)))
 }
 
 pub fn at_the_end(missed: [Quantity]) -> Text {

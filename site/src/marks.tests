@@ -1,9 +1,10 @@
 import ./chalk { chalk }
 import ./choices { Choice, Layout }
-import ./grammar { Sign }
+import ./grammar { Sign, quantities }
 import ./helpers { one_island_of_each_kind, theory_of }
 import ./journal { Journal, Notes }
 import ./odometer { spell_slowly }
+import ./rivals { misses }
 import ./secrets { gloss }
 import ./theory_promises { right_theory }
 

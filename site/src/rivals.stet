@@ -3,8 +3,7 @@
 import ./choices { Choices, ways_where }
 import ./grammar { Grammar, Quantity, Sign, quantities }
 import ./language { Language }
-import ./marks { fill_in, misses }
-import ./theory { Theory }
+import ./theory { Theory, fill_in }
 
 // It fits each cord, has meanings only for their knots, and ties every number with no "?".
 pub spec fn is_plausible(theory: Theory, keeper: Language, piles: [Quantity]) -> Bool {
@@ -35,6 +34,17 @@ pub fn most_telling(keeper: Language, piles: [Quantity]) -> Quantity? {
   missed = plausible_theories(keeper, piles).flat_map(theory => misses(theory, keeper))
   if missed.is_empty() { return none }
   quantities().min_by(pile => -missed.count(other => other == pile))
+}
+
+// The numbers that the theory doesn't tie as she does, from the smallest up.
+pub fn misses(theory: Theory, language: Language) -> List<Quantity> {
+  claim every quantity: Quantity {
+    result.has(quantity) == not theory.fits(quantity, language.tie(quantity))
+  }
+
+  claim every i in 1..result.size { result[i - 1] < result[i] }
+
+  quantities().filter(quantity => not theory.fits(quantity, language.tie(quantity)))
 }
 
 fn plausible_theories(keeper: Language, piles: [Quantity]) -> List<Theory> {

@@ -96,3 +96,39 @@ pub spec fn Theory.builds_on(self, earlier: Theory) -> Bool {
     earlier.knot(sign) is none or @knot(sign) == earlier.knot(sign)
   }
 }
+
+// The theory, with the meanings that it lacks for this pile given to the cord's knots. Where its own
+// cord has a "?", only the knot that hangs there on hers could take that meaning.
+pub fn fill_in(theory: Theory, pile: Quantity, cord: [Knot]) -> Theory {
+  claim result.builds_on(theory)
+  claim every sign: Sign {
+    result.knot(sign) == theory.knot(sign) or any knot in cord { result.knot(sign) == knot }
+  }
+
+  claim every fuller: Theory {
+    if fuller.builds_on(theory) and fuller.fits(pile, cord) {
+      result.fits(pile, cord) and fuller.builds_on(result)
+    }
+  }
+
+  signs = theory.choices.grammar().spell(pile)
+  var filled = theory
+  for i, sign in signs {
+    invariant filled.builds_on(theory)
+    invariant every other: Sign {
+      filled.knot(other) == theory.knot(other) or any knot in cord { filled.knot(other) == knot }
+    }
+
+    invariant every fuller: Theory {
+      if fuller.builds_on(theory) and fuller.fits(pile, cord) {
+        fuller.builds_on(filled) and every done in signs[..i] { filled.knot(done) is not none }
+      }
+    }
+
+    if cord.get(i) is some(knot) and filled.knot(sign) is none and filled.meaning(knot) is none {
+      filled.give(knot, sign)
+    }
+  }
+
+  filled
+}
