@@ -23,64 +23,6 @@ pub data Choices {
   dozens: Dozens = :ordinary,
 }
 
-// Those that pass a test, of all that a player may choose. There are over 50,000, which would be
-// slow to list first.
-pub fn ways_where(is_wanted: fn(Grammar) -> Bool) -> List<Choices> {
-  claim every way: Choices {
-    if is_wanted(way.grammar()) { result.has(way) }
-  }
-
-  pairs = pairs_of_bases()
-  all_but_bases().flat_map(way => ways_with(way, pairs, is_wanted))
-}
-
-fn ways_with(
-  rest: Choices,
-  pairs: [(Base, Base?)],
-  is_wanted: fn(Grammar) -> Bool,
-) -> List<Choices> {
-  claim every pair in pairs {
-    spec way = Choices { ..rest, first_base: pair.0, second_base: pair.1 }
-    if is_wanted(way.grammar()) { result.has(way) }
-  }
-
-  var found = List<Choices>()
-  for (first_base, second_base) in pairs {
-    way = Choices { ..rest, first_base, second_base }
-    if is_wanted(way.grammar()) { found.push(way) }
-  }
-
-  found
-}
-
-fn all_but_bases() -> List<Choices> {
-  claim every way: Choices {
-    result.has(Choices { ..way, first_base: 10, second_base: none })
-  }
-
-  reaches: List<Reach> = [0, 1, 2, 3]
-  shapes = Top.all.flat_map(top => Layout.all.map(layout => (top, layout)))
-  twists = reaches.flat_map(reach => Dozens.all.map(dozens => (reach, dozens)))
-  prove every way: Choices { shapes.has((way.top, way.layout)) }
-  prove every way: Choices { twists.has((way.reach, way.dozens)) }
-  shapes.flat_map(((top, layout)) => twists.map(((reach, dozens)) => Choices {
-    top,
-    layout,
-    reach,
-    dozens,
-  }))
-}
-
-fn pairs_of_bases() -> List<(Base, Base?)> {
-  claim every way: Choices { result.has((way.first_base, way.second_base)) }
-
-  bases = List.filled_by(19, i => Base(i + 2))
-  second_bases: List<Base?> = [none] + bases.map(base => some(base))
-  prove every base: Base { bases[base - 2] == base }
-  prove every base: Base? { second_bases.has(base) }
-  bases.flat_map(first => second_bases.map(second => (first, second)))
-}
-
 // Choices are made one at a time, so that a tab never undoes one that another tab has just made.
 pub type Choice =
   | first_base(Base)

@@ -3,10 +3,13 @@
 
 pub const largest = 150
 pub const dozen = 12
+pub const smallest_base = 2
+pub const largest_base = 20
+pub const longest_reach = 3
 
 pub type Quantity = Int where 1 <= it <= largest, "Give a whole number from 1 to 150."
-pub type Base = Int where 2 <= it <= 20
-pub type Reach = Int where 0 <= it <= 3
+pub type Base = Int where smallest_base <= it <= largest_base
+pub type Reach = Int where 0 <= it <= longest_reach
 
 pub fn quantities() -> List<Quantity> {
   claim result.size == largest and every quantity: Quantity { result[quantity - 1] == quantity }

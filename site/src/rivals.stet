@@ -1,7 +1,10 @@
 // A rival is a theory that a player could hold with good reason, and still be wrong. Unlike a
 // suspect, it may count in a way that no island does.
-import ./choices { Choices, ways_where }
-import ./grammar { Grammar, Quantity, Sign, quantities }
+//
+// The search goes through every way that a player may choose, keeps those whose cords would be as
+// long as hers, gives each the meanings that her cords force on it, and sees which numbers it misses.
+import ./choices { Choices, Layout, Top }
+import ./grammar { Base, Dozens, Grammar, Quantity, Reach, Sign, largest_base, longest_reach, quantities, smallest_base }
 import ./language { Language }
 import ./theory { Theory, fill_in }
 
@@ -138,4 +141,64 @@ fn best_fit(choices: Choices, keeper: Language, piles: [Quantity]) -> Theory {
   }
 
   theory
+}
+
+// Of all the ways that a player may choose, those that pass a test. There are over 50,000, which would be
+// slow to list first.
+fn ways_where(is_wanted: fn(Grammar) -> Bool) -> List<Choices> {
+  claim every way: Choices {
+    if is_wanted(way.grammar()) { result.has(way) }
+  }
+
+  pairs = pairs_of_bases()
+  all_but_bases().flat_map(way => ways_with(way, pairs, is_wanted))
+}
+
+fn ways_with(
+  rest: Choices,
+  pairs: [(Base, Base?)],
+  is_wanted: fn(Grammar) -> Bool,
+) -> List<Choices> {
+  claim every pair in pairs {
+    spec way = Choices { ..rest, first_base: pair.0, second_base: pair.1 }
+    if is_wanted(way.grammar()) { result.has(way) }
+  }
+
+  var found = List<Choices>()
+  for (first_base, second_base) in pairs {
+    way = Choices { ..rest, first_base, second_base }
+    if is_wanted(way.grammar()) { found.push(way) }
+  }
+
+  found
+}
+
+// Every way of making the other choices, with the bases left as a new theory has them.
+fn all_but_bases() -> List<Choices> {
+  claim every way: Choices {
+    result.has(Choices { top: way.top, layout: way.layout, reach: way.reach, dozens: way.dozens })
+  }
+
+  reaches = List.filled_by(longest_reach + 1, i => Reach(i))
+  shapes = Top.all.flat_map(top => Layout.all.map(layout => (top, layout)))
+  twists = reaches.flat_map(reach => Dozens.all.map(dozens => (reach, dozens)))
+  prove every reach: Reach { reaches[reach] == reach }
+  prove every way: Choices { shapes.has((way.top, way.layout)) }
+  prove every way: Choices { twists.has((way.reach, way.dozens)) }
+  shapes.flat_map(((top, layout)) => twists.map(((reach, dozens)) => Choices {
+    top,
+    layout,
+    reach,
+    dozens,
+  }))
+}
+
+fn pairs_of_bases() -> List<(Base, Base?)> {
+  claim every way: Choices { result.has((way.first_base, way.second_base)) }
+
+  bases = List.filled_by(largest_base - smallest_base + 1, i => Base(smallest_base + i))
+  second_bases: List<Base?> = [none] + bases.map(base => some(base))
+  prove every base: Base { bases[base - smallest_base] == base }
+  prove every base: Base? { second_bases.has(base) }
+  bases.flat_map(first => second_bases.map(second => (first, second)))
 }

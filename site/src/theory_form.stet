@@ -2,7 +2,7 @@
 import browser
 import widgets/menus
 import ./choices { Choices, Layout, Top }
-import ./grammar { Dozens, Quantity, Sign, largest }
+import ./grammar { Dozens, Quantity, Sign, largest, largest_base, longest_reach, smallest_base }
 import ./journal { Revision }
 import ./language { Knot }
 import ./marks { in_the_notebook }
@@ -69,7 +69,7 @@ view Ways(choices: Choices) {
       "Subtraction"
       <select value={choices.reach} on.change={session.choose(:reach(value))}>
         <option value="0">"none"</option>
-        for reach in 1..=3 { <option value={reach}>"up to {reach}"</option> }
+        for reach in 1..=longest_reach { <option value={reach}>"up to {reach}"</option> }
       </select>
     </label>
     <label>
@@ -84,7 +84,7 @@ view Ways(choices: Choices) {
 }
 
 view Bases() {
-  for base in 2..=20 { <option value={base}>{base}</option> }
+  for base in smallest_base..=largest_base { <option value={base}>{base}</option> }
 }
 
 view TryANumber(theory: Theory) {
