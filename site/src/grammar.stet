@@ -90,6 +90,13 @@ pub spec fn Grammar.has_sign(self, sign: Sign) -> Bool {
   }
 }
 
+// Subtraction rounds a number up before it's spelled, so that may be a little over `largest`.
+const largest_rounded = largest + longest_reach
+
+// A row has at most a sign for each grain of its rounded number, and a few debts, so this is ample.
+// The proofs need some bound, to show that spelling never overflows.
+const room_for_signs = 2 * largest
+
 // The signs for a quantity, from the top of the cord down.
 pub fn Grammar.spell(self, quantity: Quantity) -> List<Sign> {
   claim @meaning(result) == quantity
@@ -128,7 +135,7 @@ fn Grammar.debts(self, number: Size) -> Int {
 }
 
 fn Grammar.in_own_signs(self, number: Size) -> List<Sign> {
-  proved require number <= largest + 3
+  proved require number <= largest_rounded
   claim result.size <= number
   claim @sum_up(result, 0) == number
   claim result.size == @count_own_signs(number)
@@ -143,8 +150,9 @@ fn Grammar.in_own_signs(self, number: Size) -> List<Sign> {
   @put_before(signs, :one, left, 0)
 }
 
+// Each place leaves a smaller number for the next, so one bound serves for both.
 fn Grammar.between_beads(self, number: Size, place: Size) -> List<Sign> {
-  proved require number + place <= largest + 3
+  proved require number + place <= largest_rounded
   claim result.size <= number
   claim @sum_up(result, place) == number
   claim result.size == @count_between_beads(number, place)
@@ -176,7 +184,7 @@ fn Grammar.put_before(
   place: Int,
 ) -> List<Sign> {
   require sign != :bead and sign != :dozen
-  proved require count + rest.size <= 2 * largest
+  proved require count + rest.size <= room_for_signs
   claim @sum_up(result, place) == count * @worth(sign) + @sum_up(rest, place)
   claim result.size == count + rest.size
   claim every found in result { rest.has(found) or (found == sign and count > 0) }
@@ -184,7 +192,9 @@ fn Grammar.put_before(
   if count == 0 { rest } else { [sign] + @put_before(rest, sign, count - 1, place) }
 }
 
-// How long the quantity's cord is, which is far quicker to find than its signs.
+// How long the quantity's cord is, which is far quicker to find than its signs. Only the search in
+// rivals.stet needs this, to sift over 50,000 ways of counting after each offering. It stays here
+// because each helper below mirrors a private step of the spelling, and is proved to agree with it.
 pub fn Grammar.count_signs(self, quantity: Quantity) -> Int {
   claim result == @spell(quantity).size
 
@@ -219,7 +229,7 @@ fn Grammar.count_own_signs(self, number: Size) -> Int {
 }
 
 fn Grammar.count_between_beads(self, number: Size, place: Size) -> Int {
-  proved require number + place <= largest + 3
+  proved require number + place <= largest_rounded
   claim 0 <= result <= number
   decreases number
 
