@@ -6,7 +6,7 @@ import ./game { Stage }
 import ./grammar { Grammar, Quantity }
 import ./language { Language }
 import ./lesson { example_of_unseen_feature, example_of_unseen_pair, hint, most_offerings }
-import ./rivals { most_telling }
+import ./rivals { pile_against_rivals }
 
 // It holds no knot and no pile, so its words can't name one.
 pub type Advice {
@@ -27,7 +27,7 @@ pub fn Advice.new(grammar: Grammar, piles: [Quantity]) -> Advice {
   are_cords_complete = ways_left <= 1
     and example_of_unseen_feature(grammar, piles) is none
     and example_of_unseen_pair(grammar, piles) is none
-    and most_telling(language, piles) is none
+    and pile_against_rivals(language, piles) is none
   unseen_knots = language.knots_missing_from(piles).size
   Advice { piles_offered: piles.size, ways_left, are_cords_complete, unseen_knots }
 }

@@ -9,7 +9,7 @@ pub fn suspects(language: Language, piles: [Quantity]) -> List<Grammar> {
 }
 
 // The pile that would rule out the most suspects, or none if the piles so far have left just one.
-pub fn most_revealing(language: Language, piles: [Quantity]) -> Quantity? {
+pub fn pile_against_suspects(language: Language, piles: [Quantity]) -> Quantity? {
   left = suspects(language, piles)
   if left.size <= 1 { return none }
   quantities().min_by(pile => narrow(left, language, piles + [pile]).size)

@@ -43,13 +43,13 @@ test "the suspects are just the grammars whose cords would look alike" (
   expect suspects(island.language(), piles) == lookalikes(catalog.grammars, island.grammar(), piles)
 }
 
-test "no pile rules out more suspects than the most revealing one" (
+test "no pile rules out more suspects than the one that's chosen" (
   island: Island,
   piles: FewPiles,
 ) {
   set_time_limit(2m)
   left = lookalikes(catalog.grammars, island.grammar(), piles + [7])
-  best = most_revealing(island.language(), piles + [7])
+  best = pile_against_suspects(island.language(), piles + [7])
   expect (best is none) == (left.size == 1)
   if best is some(pile) {
     sizes = quantities().map(next => lookalikes(left, island.grammar(), piles + [7, next]).size)

@@ -4,7 +4,7 @@ import ./evidence
 import ./fairness { skips_a_place }
 import ./grammar { Grammar, Quantity, Sign, largest, quantities }
 import ./language { Language }
-import ./rivals { most_telling }
+import ./rivals { pile_against_rivals }
 
 // How many piles a player may offer.
 pub const most_offerings = 10
@@ -85,7 +85,7 @@ pub fn lesson_for(grammar: Grammar) -> List<Quantity> {
     invariant covers_pair(grammar, piles)
     invariant every feature: Feature { covers(grammar, piles, feature) }
 
-    pile = most_telling(Language(grammar), piles) else break
+    pile = pile_against_rivals(Language(grammar), piles) else break
     piles.push(pile)
   }
 
@@ -104,7 +104,7 @@ pub fn outline_for(grammar: Grammar) -> List<Quantity> {
   while piles.size < most_offerings - 1 {
     invariant every feature: Feature { covers(grammar, piles, feature) }
 
-    pile = evidence.most_revealing(Language(grammar), piles) else break
+    pile = evidence.pile_against_suspects(Language(grammar), piles) else break
     piles.push(pile)
   }
 
@@ -140,9 +140,9 @@ fn smallest_example(grammar: Grammar, feature: Feature) -> Quantity? {
 // A pile that would show a new feature or settle a doubt, or none if there's nothing left to find.
 pub fn hint(grammar: Grammar, asked: [Quantity]) -> Quantity? {
   example_of_unseen_feature(grammar, asked)
-    else evidence.most_revealing(Language(grammar), asked)
+    else evidence.pile_against_suspects(Language(grammar), asked)
     else example_of_unseen_pair(grammar, asked)
-    else most_telling(Language(grammar), asked)
+    else pile_against_rivals(Language(grammar), asked)
 }
 
 pub fn example_of_unseen_feature(grammar: Grammar, asked: [Quantity]) -> Quantity? {

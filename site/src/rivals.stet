@@ -27,7 +27,7 @@ spec fn is_in_the_notebook(theory: Theory, keeper: Language, piles: [Quantity]) 
 }
 
 // The pile that would rule out the most rivals, or none if the piles so far have left none.
-pub fn most_telling(keeper: Language, piles: [Quantity]) -> Quantity? {
+pub fn pile_against_rivals(keeper: Language, piles: [Quantity]) -> Quantity? {
   claim (result is none) == every theory: Theory {
     if is_plausible(theory, keeper, piles) {
       every quantity: Quantity { theory.fits(quantity, keeper.tie(quantity)) }
