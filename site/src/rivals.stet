@@ -2,9 +2,13 @@
 // suspect, it may count in a way that no island does.
 //
 // The search goes through every way that a player may choose, keeps those whose cords would be as
-// long as hers, gives each the meanings that her cords force on it, and sees which numbers it misses.
+// long as hers, gives each the meanings that her cords force on it, and sees which numbers it
+// misses.
 import ./choices { Choices, Layout, Top }
-import ./grammar { Base, Dozens, Grammar, Quantity, Reach, Sign, largest_base, longest_reach, quantities, smallest_base }
+import ./grammar {
+  Base, Dozens, Grammar, Quantity, Reach, Sign, largest_base, longest_reach, quantities,
+  smallest_base,
+}
 import ./language { Language }
 import ./theory { Theory, fill_in }
 
@@ -143,8 +147,8 @@ fn best_fit(choices: Choices, keeper: Language, piles: [Quantity]) -> Theory {
   theory
 }
 
-// Of all the ways that a player may choose, those that pass a test. There are over 50,000, which would be
-// slow to list first.
+// Of all the ways that a player may choose, those that pass a test. There are over 50,000, which
+// would be slow to list first.
 fn ways_where(is_wanted: fn(Grammar) -> Bool) -> List<Choices> {
   claim every way: Choices {
     if is_wanted(way.grammar()) { result.has(way) }

@@ -97,8 +97,8 @@ pub spec fn Theory.builds_on(self, earlier: Theory) -> Bool {
   }
 }
 
-// The theory, with the meanings that it lacks for this pile given to the cord's knots. Where its own
-// cord has a "?", only the knot that hangs there on hers could take that meaning.
+// The theory, with the meanings that it lacks for this pile given to the cord's knots. Where its
+// own cord has a "?", only the knot that hangs there on hers could take that meaning.
 pub fn fill_in(theory: Theory, pile: Quantity, cord: [Knot]) -> Theory {
   claim result.builds_on(theory)
   claim every sign: Sign {
