@@ -5,8 +5,7 @@ import ./fairness { is_familiar, teaches_every_cord }
 import ./game { Stage }
 import ./grammar { Grammar, Quantity }
 import ./language { Language }
-import ./lesson { example_of_unseen_feature, example_of_unseen_pair, hint, most_offerings }
-import ./rivals { pile_against_rivals }
+import ./lesson { are_complete, hint, most_offerings }
 
 // It holds no knot and no pile, so its words can't name one.
 pub type Advice {
@@ -22,12 +21,7 @@ pub fn Advice.new(grammar: Grammar, piles: [Quantity]) -> Advice {
 
   language = Language(grammar)
   ways_left = evidence.suspects(language, piles).size
-
-  // Asking for a hint would be slower, since that may weigh every pile against every suspect.
-  are_cords_complete = ways_left <= 1
-    and example_of_unseen_feature(grammar, piles) is none
-    and example_of_unseen_pair(grammar, piles) is none
-    and pile_against_rivals(language, piles) is none
+  are_cords_complete = are_complete(grammar, piles, ways_left)
   unseen_knots = language.knots_missing_from(piles).size
   Advice { piles_offered: piles.size, ways_left, are_cords_complete, unseen_knots }
 }

@@ -1,7 +1,7 @@
 // What it means for a test to be fair. This looks at the signs for itself, so that it doesn't share
 // a mistake in `shows`. Nothing here runs.
 import ./grammar { Grammar, Quantity, Sign }
-import ./lesson { Feature, covers, covers_pair, lesson_for, shows }
+import ./lesson { Feature, covers, lesson_for, shows }
 
 // Whether someone who has seen these piles' cords would meet nothing new on the quantity's.
 pub spec fn is_familiar(grammar: Grammar, piles: [Quantity], quantity: Quantity) -> Bool {
@@ -56,10 +56,9 @@ pub proof fn leaves_no_surprise(grammar: Grammar, quantity: Quantity) {
   teaches_every_cord(grammar, lesson_for(grammar), quantity)
 }
 
-// The same goes for any piles that show every feature, and minus one with the dozen.
+// The same goes for any piles that show every feature.
 pub proof fn teaches_every_cord(grammar: Grammar, piles: [Quantity], quantity: Quantity) {
   require every feature: Feature { covers(grammar, piles, feature) }
-  require covers_pair(grammar, piles)
   claim is_familiar(grammar, piles, quantity)
 
   signs = grammar.spell(quantity)

@@ -1,8 +1,8 @@
 // A lesson is a handful of piles whose cords give a whole grammar away. That there always is one is
 // what makes the game fair, and it's also where the keeper's hints come from.
-import ./evidence
+import ./evidence { pile_against_suspects, suspects }
 import ./fairness { skips_a_place }
-import ./grammar { Grammar, Quantity, Sign, largest, quantities }
+import ./grammar { Grammar, Quantity, Sign, largest }
 import ./language { Language }
 import ./rivals { pile_against_rivals }
 
@@ -19,6 +19,13 @@ pub type Feature =
   | debt
   | dozen
   | order
+  // Minus one and the dozen both hang at the small end, so it takes a cord with both to show their
+  // order.
+  | debt_with_dozen
+
+// A lesson's outline and the choice of a trial go by these alone. Both were settled before the last
+// feature was added, and counting it would change the trials behind saves and links.
+pub const basic_features: List<Feature> = Feature.all.filter(feature => feature != :debt_with_dozen)
 
 // Whether someone has to know about this feature to read or tie the quantity's cord.
 pub fn shows(grammar: Grammar, quantity: Quantity, feature: Feature) -> Bool {
@@ -34,6 +41,7 @@ pub fn shows(grammar: Grammar, quantity: Quantity, feature: Feature) -> Bool {
     :debt => signs.has(:debt)
     :dozen => signs.has(:dozen)
     :order => signs != signs.reversed()
+    :debt_with_dozen => signs.has(:debt) and signs.has(:dozen)
   }
 }
 
@@ -63,65 +71,27 @@ pub spec fn covers(grammar: Grammar, piles: [Quantity], feature: Feature) -> Boo
   }
 }
 
-// The same goes for a cord with both minus one and the dozen.
-pub spec fn covers_pair(grammar: Grammar, piles: [Quantity]) -> Bool {
-  every quantity: Quantity {
-    if has_pair(grammar, quantity) {
-      any pile in piles { has_pair(grammar, pile) }
-    }
+// Cords are complete when none of the `steps` has a pile left to ask for, and hints and lessons
+// take them in that order. A suspect is one of the islands' ways that still fits. A player can't
+// know which ways no island has, so the rivals have to be ruled out too.
+type Step = show(Feature) | rule_out_suspects | rule_out_rivals
+
+// The trials of older saves avoid the piles of the first steps, so those mustn't change.
+const first_steps: List<Step> =
+  basic_features.map(feature => Step.show(feature)) + [Step.rule_out_suspects]
+
+const last_steps: List<Step> = [:show(:debt_with_dozen), :rule_out_rivals]
+const steps: List<Step> = first_steps + last_steps
+
+fn Step.next_pile(self, grammar: Grammar, piles: [Quantity]) -> Quantity? {
+  claim if self is :show(feature) { (result is none) == covers(grammar, piles, feature) }
+
+  match self {
+    :show(feature) if is_shown_by(grammar, piles, feature) => none
+    :show(feature) => smallest_example(grammar, feature)
+    :rule_out_suspects => pile_against_suspects(Language(grammar), piles)
+    :rule_out_rivals => pile_against_rivals(Language(grammar), piles)
   }
-}
-
-pub fn lesson_for(grammar: Grammar) -> List<Quantity> {
-  claim result.size <= most_offerings
-  claim every feature: Feature { covers(grammar, result, feature) }
-  claim covers_pair(grammar, result)
-
-  var piles = outline_for(grammar)
-  if example_of_unseen_pair(grammar, piles) is some(pile) { piles.push(pile) }
-
-  // A player can't know which ways no island has, so those have to be ruled out too.
-  while piles.size < most_offerings {
-    invariant covers_pair(grammar, piles)
-    invariant every feature: Feature { covers(grammar, piles, feature) }
-
-    pile = pile_against_rivals(Language(grammar), piles) else break
-    piles.push(pile)
-  }
-
-  piles
-}
-
-// The first piles of a lesson, which show each feature and leave one of the islands' grammars. The
-// trials of older saves are worked out from these, so they mustn't change.
-pub fn outline_for(grammar: Grammar) -> List<Quantity> {
-  claim result.size < most_offerings
-  claim every feature: Feature { covers(grammar, result, feature) }
-
-  var piles = an_example_of_each_feature(grammar)
-
-  // Seeing a feature once may leave doubts, such as how far subtraction reaches.
-  while piles.size < most_offerings - 1 {
-    invariant every feature: Feature { covers(grammar, piles, feature) }
-
-    pile = evidence.pile_against_suspects(Language(grammar), piles) else break
-    piles.push(pile)
-  }
-
-  piles
-}
-
-fn an_example_of_each_feature(grammar: Grammar) -> List<Quantity> {
-  claim result.size <= Feature.all.size
-  claim every feature in Feature.all { covers(grammar, result, feature) }
-
-  var piles = List<Quantity>()
-  for feature in Feature.all {
-    if is_shown_by(grammar, piles, feature) { continue }
-    if smallest_example(grammar, feature) is some(pile) { piles.push(pile) }
-  }
-
-  piles
 }
 
 fn smallest_example(grammar: Grammar, feature: Feature) -> Quantity? {
@@ -137,35 +107,80 @@ fn smallest_example(grammar: Grammar, feature: Feature) -> Quantity? {
   none
 }
 
-// A pile that would show a new feature or settle a doubt, or none if there's nothing left to find.
+// A pile that would show a new feature or settle a doubt, or none if the cords are complete.
 pub fn hint(grammar: Grammar, asked: [Quantity]) -> Quantity? {
-  example_of_unseen_feature(grammar, asked)
-    else evidence.pile_against_suspects(Language(grammar), asked)
-    else example_of_unseen_pair(grammar, asked)
-    else pile_against_rivals(Language(grammar), asked)
-}
+  // `are_complete` is proved to agree with a hint from these.
+  claim if result is some(pile) {
+    any step in steps { step.next_pile(grammar, asked) == pile }
+  }
 
-pub fn example_of_unseen_feature(grammar: Grammar, asked: [Quantity]) -> Quantity? {
-  claim (result is none) == every feature: Feature { covers(grammar, asked, feature) }
+  claim every step in steps {
+    if result is none {
+      step.next_pile(grammar, asked) returns _ and step.next_pile(grammar, asked) is none
+    }
+  }
 
-  for feature in Feature.all {
-    if is_shown_by(grammar, asked, feature) { continue }
-    if smallest_example(grammar, feature) is some(pile) { return pile }
+  for step in steps {
+    if step.next_pile(grammar, asked) is some(pile) { return pile }
   }
 
   none
 }
 
-// Minus one and the dozen both hang at the small end, so it takes a cord with both to show their
-// order.
-pub fn example_of_unseen_pair(grammar: Grammar, asked: [Quantity]) -> Quantity? {
-  claim (result is none) == covers_pair(grammar, asked)
+// For a caller that has counted the suspects, this is quicker than asking for a hint, which may
+// weigh every pile against each of them.
+pub fn are_complete(grammar: Grammar, piles: [Quantity], suspects_left: Int) -> Bool {
+  proved require suspects_left == suspects(Language(grammar), piles).size
+  claim result == (hint(grammar, piles) is none)
+  claim every feature: Feature {
+    if result { covers(grammar, piles, feature) }
+  }
 
-  if asked.any(pile => has_pair(grammar, pile)) { return none }
-  quantities().first_where(pile => has_pair(grammar, pile))
+  suspects_left <= 1
+    and steps.all(step => step == :rule_out_suspects or step.next_pile(grammar, piles) is none)
 }
 
-fn has_pair(grammar: Grammar, quantity: Quantity) -> Bool {
-  signs = grammar.spell(quantity)
-  signs.has(:debt) and signs.has(:dozen)
+pub fn lesson_for(grammar: Grammar) -> List<Quantity> {
+  claim result.size <= most_offerings
+  claim every feature: Feature { covers(grammar, result, feature) }
+
+  take_steps(grammar, last_steps, outline_for(grammar), most_offerings)
+}
+
+// The first piles of a lesson. It stops one short of a full wall, so that there's always room to
+// show the last feature.
+pub fn outline_for(grammar: Grammar) -> List<Quantity> {
+  claim result.size < most_offerings
+  claim every feature: Feature {
+    feature == :debt_with_dozen or covers(grammar, result, feature)
+  }
+
+  take_steps(grammar, first_steps, [], most_offerings - 1)
+}
+
+// Adds the piles that each step asks for in turn, until there are `room` in all.
+fn take_steps(grammar: Grammar, to_take: [Step], earlier: [Quantity], room: Int) -> List<Quantity> {
+  require earlier.size <= room <= most_offerings
+  claim result.size <= room and result.starts_with(earlier)
+
+  // One pile is enough for a feature, so those at the head of the list are shown if each has room.
+  claim every i, step in to_take {
+    if step is :show(feature) and earlier.size + i < room and are_all_features(to_take[..i]) {
+      covers(grammar, result, feature)
+    }
+  }
+
+  var piles = earlier.list()
+  for step in to_take {
+    while piles.size < room {
+      pile = step.next_pile(grammar, piles) else break
+      piles.push(pile)
+    }
+  }
+
+  piles
+}
+
+spec fn are_all_features(taken: [Step]) -> Bool {
+  every step in taken { step is :show(_) }
 }

@@ -38,6 +38,7 @@ fn needs(grammar: Grammar, quantity: Quantity) -> List<Feature> {
     :debt => reckoning.debts > 0
     :dozen => reckoning.has_dozen
     :order => signs.reversed() != signs
+    :debt_with_dozen => reckoning.debts > 0 and reckoning.has_dozen
   })
 }
 

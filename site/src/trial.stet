@@ -1,7 +1,7 @@
 // The final test: three harvests to read from an old cord, and their total to tie.
 import random { Rng }
 import ./grammar { Grammar, Quantity, largest }
-import ./lesson { Feature, is_shown_by, most_offerings, shows }
+import ./lesson { basic_features, is_shown_by, most_offerings, shows }
 
 pub table Crop | title: Str {
   barley       | "Barley"
@@ -64,7 +64,7 @@ fn Trial.avoids(self, taken: [Quantity]) -> Bool { @numbers().all(number => not 
 // A good trial has all of the grammar's twists. After that, it uses many features, and leaves
 // several of them for the player to tie.
 fn Trial.interest(self, grammar: Grammar) -> Int {
-  used = Feature.all.filter(feature => is_shown_by(grammar, @numbers(), feature))
+  used = basic_features.filter(feature => is_shown_by(grammar, @numbers(), feature))
   twists = used.count(feature => feature is :bundle | :debt | :dozen)
   100 * twists + 10 * used.size + used.count(feature => shows(grammar, @total, feature))
 }
