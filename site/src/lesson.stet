@@ -4,7 +4,8 @@ import ./evidence { pile_against_suspects, suspects }
 import ./fairness { skips_a_place }
 import ./grammar { Grammar, Quantity, Sign, largest }
 import ./language { Language }
-import ./rivals { pile_against_rivals }
+import ./rivals { is_plausible, pile_against_rivals }
+import ./theory { Theory }
 
 // How many piles a player may offer.
 pub const most_offerings = 10
@@ -136,6 +137,13 @@ pub fn are_complete(grammar: Grammar, piles: [Quantity], suspects_left: Int) -> 
     if result { covers(grammar, piles, feature) }
   }
 
+  spec keeper = Language(grammar)
+  claim every theory: Theory {
+    if result and is_plausible(theory, keeper, piles) {
+      every quantity: Quantity { theory.fits(quantity, keeper.tie(quantity)) }
+    }
+  }
+
   suspects_left <= 1
     and steps.all(step => step == :rule_out_suspects or step.next_pile(grammar, piles) is none)
 }
@@ -171,8 +179,22 @@ fn take_steps(grammar: Grammar, to_take: [Step], earlier: [Quantity], room: Int)
   }
 
   var piles = earlier.list()
-  for step in to_take {
+  for at, step in to_take {
+    invariant piles.size <= room and piles.starts_with(earlier)
+    invariant if are_all_features(to_take[..at]) { piles.size <= earlier.size + at }
+    invariant every i, done in to_take[..at] {
+      if done is :show(feature) and earlier.size + i < room and are_all_features(to_take[..i]) {
+        covers(grammar, piles, feature)
+      }
+    }
+
+    spec before = piles
     while piles.size < room {
+      invariant piles.size <= room and piles.starts_with(before)
+      invariant if step is :show(feature) and piles.size > before.size {
+        piles.size == before.size + 1 and is_shown_by(grammar, piles, feature)
+      }
+
       pile = step.next_pile(grammar, piles) else break
       piles.push(pile)
     }
