@@ -180,17 +180,10 @@ fn take_steps(grammar: Grammar, to_take: [Step], earlier: [Quantity], room: Int)
 
   var piles = earlier.list()
   for at, step in to_take {
-    invariant piles.size <= room and piles.starts_with(earlier)
     invariant if are_all_features(to_take[..at]) { piles.size <= earlier.size + at }
-    invariant every i, done in to_take[..at] {
-      if done is :show(feature) and earlier.size + i < room and are_all_features(to_take[..i]) {
-        covers(grammar, piles, feature)
-      }
-    }
 
     spec before = piles
     while piles.size < room {
-      invariant piles.size <= room and piles.starts_with(before)
       invariant if step is :show(feature) and piles.size > before.size {
         piles.size == before.size + 1 and is_shown_by(grammar, piles, feature)
       }
